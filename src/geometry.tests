@@ -1,0 +1,56 @@
+fn point(x: Coordinate, y: Coordinate) -> Point { Point { x, y } }
+
+const wall = Segment { start: point(0, -10), end: point(0, 10) }
+
+expect point(1, 2).distance_squared(point(4, -2)) == 25
+
+test "a path crosses a wall that stands between its ends" {
+  expect crosses(point(-5, 0), point(5, 3), wall)
+  expect not crosses(point(-5, 0), point(-1, 0), wall)
+  expect not crosses(point(-5, 11), point(5, 11), wall)
+}
+
+test "a path through a wall's very end crosses it" {
+  expect crosses(point(-5, 5), point(5, 15), wall)
+  expect not crosses(point(-5, 5), point(5, 16), wall)
+}
+
+test "a path that starts on a wall, or runs along it, doesn't cross it" {
+  expect not crosses(point(0, 0), point(5, 0), wall)
+  expect not crosses(point(0, -20), point(0, 20), wall)
+  expect not crosses(point(0, 0), point(0, 0), wall)
+}
+
+test "the farthest corners don't overflow" {
+  far = max_coordinate
+  diagonal = Segment { start: point(-far, far), end: point(far, -far) }
+  expect crosses(point(-far, -far), point(far, far), diagonal)
+  expect point(-far, -far).distance_squared(point(far, far)) == 8 * far * far
+}
+
+// Solves from + t (to - from) = start + u (end - start) by Cramer's rule.
+fn meets_by_algebra(from: Point, to: Point, barrier: Segment) -> Bool {
+  (path_x, path_y) = (F64(to.x - from.x), F64(to.y - from.y))
+  (wall_x, wall_y) = (F64(barrier.end.x - barrier.start.x), F64(barrier.end.y - barrier.start.y))
+  (gap_x, gap_y) = (F64(barrier.start.x - from.x), F64(barrier.start.y - from.y))
+  determinant = path_x * wall_y - path_y * wall_x
+  if determinant == 0 { return false }
+
+  t = (gap_x * wall_y - gap_y * wall_x) / determinant
+  u = (gap_x * path_y - gap_y * path_x) / determinant
+  0 < t < 1 and 0 <= u <= 1
+}
+
+test "every path and barrier on a small grid agrees with algebra" {
+  points = List.filled_by(16, i => point(i % 4, i / 4))
+  for from in points {
+    for to in points {
+      for start in points {
+        for end in points {
+          barrier = Segment { start, end }
+          expect crosses(from, to, barrier) == meets_by_algebra(from, to, barrier)
+        }
+      }
+    }
+  }
+}
