@@ -1,0 +1,65 @@
+// Sound in eight octave bands, and its conversion to and from decibels.
+
+pub const octave_count = 8
+pub const octave_names: [Str; octave_count] = ["63", "125", "250", "500", "1k", "2k", "4k", "8k"]
+
+// Levels are entered and reported in tenths of a decibel.
+pub type Decibels = Decimal(1)
+
+// A power for each octave, relative to the power at 0 dB. It never holds decibels, so `+` combines
+// two sounds by power, band by band. It can also hold the share of each octave that passes through
+// something, and then `*` applies that filter.
+pub data Spectrum { octaves: [F64; octave_count] }
+
+pub Spectrum is vector
+
+pub const silence = Spectrum { octaves: [0.0; octave_count] }
+
+// The filter that lets everything through.
+pub const open_air = Spectrum { octaves: [1.0; octave_count] }
+
+// The A-weighting of IEC 61672, which discounts the octaves that the ear is less sensitive to.
+const a_weighting = Spectrum.of_levels([-26.2, -16.1, -8.6, -3.2, 0, 1.2, 1.0, -1.1])
+
+pub fn Spectrum.of_levels(levels: [Decibels; octave_count]) -> Spectrum {
+  var spectrum = silence
+  for octave, level in levels { spectrum.octaves[octave] = F64(10).pow(F64(level) / 10) }
+  spectrum
+}
+
+pub fn Spectrum.times(self, filter: Spectrum) -> Spectrum {
+  var filtered = self
+  for octave in 0..octave_count { filtered.octaves[octave] *= filter.octaves[octave] }
+  filtered
+}
+
+// The lesser of the two in each octave.
+pub fn Spectrum.min(self, other: Spectrum) -> Spectrum {
+  var least = self
+  for octave in 0..octave_count {
+    if other.octaves[octave] < least.octaves[octave] {
+      least.octaves[octave] = other.octaves[octave]
+    }
+  }
+
+  least
+}
+
+pub fn Spectrum.is_within(self, low: F64, high: F64) -> Bool {
+  @octaves.all(power => low <= power <= high)
+}
+
+// The power of all octaves together, as the ear weighs them.
+pub fn Spectrum.weighted_power(self) -> F64 {
+  [a, b, c, d, e, f, g, h] = (self * a_weighting).octaves
+  a + b + c + d + e + f + g + h
+}
+
+// The overall level, in dB(A).
+pub fn Spectrum.level(self) -> F64 { decibels(@weighted_power()) }
+
+pub fn decibels(power: F64) -> F64 { 10 * power.log10() }
+
+pub fn to_tenths(level: F64) -> Decibels {
+  Decibels.units((level * 10).round().to_int() else panic("a level is finite"))
+}
