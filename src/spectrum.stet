@@ -28,6 +28,10 @@ pub fn Spectrum.of_levels(levels: [Decibels; octave_count]) -> Spectrum {
 }
 
 pub fn Spectrum.times(self, filter: Spectrum) -> Spectrum {
+  claim every octave in 0..octave_count {
+    identical(result.octaves[octave], @octaves[octave] * filter.octaves[octave])
+  }
+
   var filtered = self
   for octave in 0..octave_count { filtered.octaves[octave] *= filter.octaves[octave] }
   filtered
