@@ -2,6 +2,8 @@
 import ./geometry { Coordinate, Point, Segment, crosses }
 import ./spectrum { Decibels, Spectrum, octave_count, open_air, silence }
 
+part proofs/acoustics
+
 // Air can't carry more than about 194 dB. These ranges keep every power positive and finite.
 pub type Level = Decibels where -100 <= it <= 200
 pub type Loss = Decibels where 0 <= it <= 200
@@ -89,14 +91,82 @@ pub fn Source.heard_at(self, listener: Point, barriers: [Barrier]) -> Spectrum {
   unshielded * passed
 }
 
+// What a listener hears from all of the sources together.
 pub fn heard_at(listener: Point, sources: [Source], barriers: [Barrier]) -> Spectrum {
+  claim identical(result, power_sum(listener, sources, barriers))
+
   var total = silence
-  for source in sources { total = total + source.heard_at(listener, barriers) }
+  for done, source in sources {
+    invariant identical(total, power_sum(listener, sources[..done], barriers))
+
+    total = total + source.heard_at(listener, barriers)
+  }
+
   total
 }
 
-proof fn shielded_power_is_in_range(power: F64, share: F64) {
-  require 1e-32 <= power <= 2e40, 1e-21 <= share <= 1
+spec fn power_sum(listener: Point, sources: [Source], barriers: [Barrier]) -> Spectrum {
+  last = sources.last() else return silence
+  power_sum(listener, sources[..sources.size - 1], barriers) + last.heard_at(listener, barriers)
+}
 
-  claim 1e-54 <= power * share <= 1e41
+pub proof fn together_is_never_quieter_than_one(
+  listener: Point,
+  sources: [Source],
+  barriers: [Barrier],
+  index: Size,
+) {
+  require index < sources.size
+
+  claim sources[index].heard_at(listener, barriers).weighted_power()
+    <= heard_at(listener, sources, barriers).weighted_power()
+
+  sum_is_in_range(listener, sources, barriers)
+  sum_covers_each_source(listener, sources, barriers, index)
+  spectrum.weighting_keeps_order(
+    sources[index].heard_at(listener, barriers),
+    power_sum(listener, sources, barriers),
+  )
+}
+
+// n times the power is 10 log10(n) decibels more. The allowance for rounding is under 0.000001 dB.
+pub proof fn together_is_at_most_the_count_times_the_loudest(
+  listener: Point,
+  sources: [Source],
+  barriers: [Barrier],
+  loudest: F64,
+) {
+  require sources.size <= 1_000_000, 1e-58 <= loudest <= 1e45
+  require every source in sources {
+    source.heard_at(listener, barriers).weighted_power() <= loudest
+  }
+
+  claim heard_at(listener, sources, barriers).weighted_power()
+    <= F64(sources.size) * loudest * 1.0000002
+
+  weighted_sum_is_bounded(listener, sources, barriers, loudest)
+}
+
+// This holds if `more` has all of the barriers in `fewer`, in any order.
+pub proof fn more_barriers_are_never_louder(
+  listener: Point,
+  sources: [Source],
+  fewer: [Barrier],
+  more: [Barrier],
+) {
+  require every barrier in fewer {
+    any other in more { identical(barrier, other) }
+  }
+
+  claim heard_at(listener, sources, more).is_at_most(heard_at(listener, sources, fewer))
+  claim heard_at(listener, sources, more).weighted_power()
+    <= heard_at(listener, sources, fewer).weighted_power()
+
+  sum_is_in_range(listener, sources, fewer)
+  sum_is_in_range(listener, sources, more)
+  barriers_lower_the_sum(listener, sources, fewer, more)
+  spectrum.weighting_keeps_order(
+    power_sum(listener, sources, more),
+    power_sum(listener, sources, fewer),
+  )
 }

@@ -105,3 +105,30 @@ test "the level matches a calculation on paper" (
   )
   expect heard.level().is_near(level_on_paper(listener, sources, barriers), 1e-9)
 }
+
+// The proofs are about powers. These two check the same rules in decibels.
+test "together, sources are between the loudest and that plus 10 log10 of their number" (
+  listener: Spot,
+  first: SourceEntry,
+  others: List<SourceEntry>,
+  entries: List<BarrierEntry>,
+) {
+  sources = (others + [first]).map(entry => entry.source())
+  barriers = entries.map(entry => entry.barrier())
+  alone = sources.map(source => source.heard_at(listener.point(), barriers).level())
+  loudest = alone.max() else panic("there is a source")
+  together = heard_at(listener.point(), sources, barriers).level()
+  expect loudest <= together <= loudest + 10 * F64(sources.size).log10() + 1e-9
+}
+
+test "adding a barrier never raises the level" (
+  listener: Spot,
+  source_entries: List<SourceEntry>,
+  entries: List<BarrierEntry>,
+  added: BarrierEntry,
+) {
+  sources = source_entries.map(entry => entry.source())
+  barriers = entries.map(entry => entry.barrier())
+  before = heard_at(listener.point(), sources, barriers).level()
+  expect heard_at(listener.point(), sources, barriers + [added.barrier()]).level() <= before
+}

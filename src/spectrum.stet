@@ -1,4 +1,5 @@
 // Sound in eight octave bands, and its conversion to and from decibels.
+part proofs/spectrum
 
 pub const octave_count = 8
 pub const octave_names: [Str; octave_count] = ["63", "125", "250", "500", "1k", "2k", "4k", "8k"]
@@ -53,9 +54,15 @@ pub fn Spectrum.is_within(self, low: F64, high: F64) -> Bool {
   @octaves.all(power => low <= power <= high)
 }
 
+pub spec fn Spectrum.is_at_most(self, other: Spectrum) -> Bool {
+  every octave in 0..octave_count { @octaves[octave] <= other.octaves[octave] }
+}
+
 // The power of all octaves together, as the ear weighs them.
-pub fn Spectrum.weighted_power(self) -> F64 {
-  [a, b, c, d, e, f, g, h] = (self * a_weighting).octaves
+pub fn Spectrum.weighted_power(self) -> F64 { sum_of((self * a_weighting).octaves) }
+
+fn sum_of(octaves: [F64; octave_count]) -> F64 {
+  [a, b, c, d, e, f, g, h] = octaves
   a + b + c + d + e + f + g + h
 }
 
