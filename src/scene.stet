@@ -1,0 +1,156 @@
+// Reads the officer's file, which has a line for each source, barrier and address. README.md gives
+// the format.
+import unicode
+import ./acoustics { Barrier, Distance, Level, Loss, Source }
+import ./geometry { Coordinate, Point, Segment }
+import ./spectrum { Decibels, octave_count }
+
+pub data Area { southwest: Point, northeast: Point }
+  where southwest.x < northeast.x and southwest.y < northeast.y
+
+pub type BarrierKind = wall | berm
+
+pub data NamedSource { name: Text, source: Source }
+pub data NamedBarrier { name: Text, kind: BarrierKind, barrier: Barrier }
+pub data Address { name: Text, position: Point }
+
+pub data Scene {
+  title: Text?,
+  area: Area,
+  sources: List<NamedSource>,
+  barriers: List<NamedBarrier>,
+  addresses: List<Address>,
+} where sources.size > 0
+
+pub table Problem   | message: Str {
+  unknown_keyword   | "a line begins with title, area, source, wall, berm or address"
+  no_name           | "expected a name, a colon and then the numbers"
+  bad_number        | "expected a number with at most one decimal place"
+  area_numbers      | "an area has 4 numbers: west, south, east and north"
+  source_numbers    | "a source has 11 numbers: x, y, the reference distance and 8 levels"
+  barrier_numbers   | "a barrier has the x and y of each end, and then 1 loss or 8"
+  address_numbers   | "an address has 2 numbers: x and y"
+  far_position      | "a position has to be within 100,000 km of the origin"
+  bad_distance      | "the reference distance has to be from 0.1 m to 100,000 km"
+  bad_level         | "a level has to be from -100 to 200 dB"
+  bad_loss          | "a loss has to be from 0 to 200 dB"
+  empty_area        | "the area's west has to be less than its east, and its south than its north"
+  pointlike_barrier | "the barrier's two ends are the same point"
+  second_title      | "there is already a title"
+  second_area       | "there is already an area"
+  no_area           | "there is no area line, to say what the map covers"
+  no_source         | "there is no source line"
+}
+
+// A problem with the file as a whole has no line number.
+pub data Mistake { line_number: Int?, problem: Problem }
+
+// Meters and decibels are both written to a tenth, so a length's `units` are its decimeters.
+type Number = Decimal(1)
+
+// What has been read so far.
+type Draft {
+  title: Text? = none,
+  area: Area? = none,
+  sources: List<NamedSource> = [],
+  barriers: List<NamedBarrier> = [],
+  addresses: List<Address> = [],
+}
+
+pub fn parse(text: Str) -> Scene {
+  var draft = Draft {}
+  for index, line in text.trim_prefix("\u{feff}").lines() {
+    draft.add_line(unicode.trim(line)) catch problem {
+      fail Mistake { line_number: index + 1, problem }
+    }
+  }
+
+  Draft { title, area: given_area, sources, barriers, addresses } = take draft
+  area = given_area else fail Mistake { line_number: none, problem: :no_area }
+  if sources.is_empty() { fail Mistake { line_number: none, problem: :no_source } }
+  Scene { title, area, sources, barriers, addresses }
+}
+
+fn Draft.add_line(edit self, line: Str) {
+  if line.is_empty() or line.starts_with("#") { return }
+
+  (keyword, rest) = unicode.split_prefix_where(line, c => not c.is_space())
+  match keyword {
+    "title" => {
+      if @title is not none { fail Problem.second_title }
+      @title = unicode.trim(rest)
+    }
+    "area" => {
+      if @area is not none { fail Problem.second_area }
+      @area = parse_area(rest)
+    }
+    "source" => @sources.push(parse_source(rest))
+    "wall" => @barriers.push(parse_barrier(:wall, rest))
+    "berm" => @barriers.push(parse_barrier(:berm, rest))
+    "address" => @addresses.push(parse_address(rest))
+    else => fail Problem.unknown_keyword
+  }
+}
+
+fn parse_area(text: Str) -> Area {
+  [west, south, east, north] = parse_numbers(text) else fail Problem.area_numbers
+  southwest = to_point(west, south)
+  northeast = to_point(east, north)
+  if southwest.x >= northeast.x or southwest.y >= northeast.y { fail Problem.empty_area }
+  Area { southwest, northeast }
+}
+
+fn parse_source(text: Str) -> NamedSource {
+  (name, numbers) = parse_named(text)
+  if numbers.size != 3 + octave_count { fail Problem.source_numbers }
+
+  position = to_point(numbers[0], numbers[1])
+  distance = Distance.of(numbers[2].units) else fail Problem.bad_distance
+  var levels: [Level; octave_count] = [0; octave_count]
+  for octave, number in numbers[3..] {
+    levels[octave] = Level.of(Decibels.units(number.units)) else fail Problem.bad_level
+  }
+
+  NamedSource { name, source: Source(position, distance, levels) }
+}
+
+fn parse_barrier(kind: BarrierKind, text: Str) -> NamedBarrier {
+  (name, numbers) = parse_named(text)
+  has_one_loss = numbers.size == 5
+  if not has_one_loss and numbers.size != 4 + octave_count { fail Problem.barrier_numbers }
+
+  line = Segment { start: to_point(numbers[0], numbers[1]), end: to_point(numbers[2], numbers[3]) }
+  if line.start == line.end { fail Problem.pointlike_barrier }
+
+  var losses: [Loss; octave_count] = [0; octave_count]
+  for octave in 0..octave_count {
+    number = numbers[if has_one_loss { 4 } else { 4 + octave }]
+    losses[octave] = Loss.of(Decibels.units(number.units)) else fail Problem.bad_loss
+  }
+
+  NamedBarrier { name, kind, barrier: Barrier(line, losses) }
+}
+
+fn parse_address(text: Str) -> Address {
+  (name, [x, y]) = parse_named(text) else fail Problem.address_numbers
+  Address { name, position: to_point(x, y) }
+}
+
+// Reads "NAME: NUMBERS". The name may have colons of its own.
+fn parse_named(text: Str) -> (Text, List<Number>) {
+  (before, some(after)) = text.cut_last(':') else fail Problem.no_name
+  name = unicode.trim(before)
+  if name.is_empty() { fail Problem.no_name }
+  (name, parse_numbers(after))
+}
+
+fn parse_numbers(text: Str) -> List<Number> {
+  unicode.words(text).map(word => Number.read(word) else fail Problem.bad_number)
+}
+
+fn to_point(x: Number, y: Number) -> Point {
+  Point {
+    x: Coordinate.of(x.units) else fail Problem.far_position,
+    y: Coordinate.of(y.units) else fail Problem.far_position,
+  }
+}

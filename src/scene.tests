@@ -1,0 +1,73 @@
+const sample = """
+  # Measured on the night of the complaint.
+  title Canal Street, 23:00
+  area -10 0 200.5 100
+
+  source Bar: patio: 20 30.5  2.5  81 82 83 84 85 86 87 88.5
+  wall Fence: 0 1 2 3  12
+  berm North berm: 4 5 6 7  1 2 3 4 5 6 7 8
+  address 12 Elm St #3: 50 -0.1
+  """
+
+fn point(x: Coordinate, y: Coordinate) -> Point { Point { x, y } }
+
+test "every kind of line is read, with meters as decimeters" {
+  fence = Barrier(Segment { start: point(0, 10), end: point(20, 30) }, [12; octave_count])
+  berm = Barrier(Segment { start: point(40, 50), end: point(60, 70) }, [1, 2, 3, 4, 5, 6, 7, 8])
+  patio = Source(point(200, 305), 25, [81, 82, 83, 84, 85, 86, 87, 88.5])
+  expect parse(sample) == Scene {
+    title: "Canal Street, 23:00",
+    area: Area { southwest: point(-100, 0), northeast: point(2005, 1000) },
+    sources: [NamedSource { name: "Bar: patio", source: patio }],
+    barriers: [
+      NamedBarrier { name: "Fence", kind: :wall, barrier: fence },
+      NamedBarrier { name: "North berm", kind: :berm, barrier: berm },
+    ],
+    addresses: [Address { name: "12 Elm St #3", position: point(500, -1) }],
+  }
+}
+
+test "a file from a Windows editor or a spreadsheet reads the same" {
+  expect parse("\u{feff}" + sample.replace("\n", "\r\n")) == parse(sample)
+  expect parse(sample.replace("wall Fence: 0 1", "wall\tFence:\t0\t1")) == parse(sample)
+}
+
+test "each mistake is reported with its line" {
+  cases: List<(Str, Problem)> = [
+    ("tree Oak: 1 2", :unknown_keyword),
+    ("address 1 2", :no_name),
+    ("address : 1 2", :no_name),
+    ("address A: 1 two", :bad_number),
+    ("address A: 1 2.25", :bad_number),
+    ("address A: 1 NaN", :bad_number),
+    ("address A: 1 2 3", :address_numbers),
+    ("address A: 1 100000000.1", :far_position),
+    ("area 0 0 1", :area_numbers),
+    ("area 0 5 1 5", :empty_area),
+    ("area 2 0 1 5", :empty_area),
+    ("source A: 0 0 1 80", :source_numbers),
+    ("source A: 0 0 0 1 2 3 4 5 6 7 8", :bad_distance),
+    ("source A: 0 0 1 1 2 3 4 5 6 7 200.1", :bad_level),
+    ("source A: 0 0 1 -100.1 2 3 4 5 6 7 8", :bad_level),
+    ("wall A: 0 0 1 1", :barrier_numbers),
+    ("berm A: 0 0 1 1 5 5", :barrier_numbers),
+    ("wall A: 0 0 1 1 -0.1", :bad_loss),
+    ("wall A: 0 0 1 1 200.1", :bad_loss),
+    ("wall A: 1 1 1 1 5", :pointlike_barrier),
+  ]
+  for (line, expected) in cases {
+    expect parse("# first\n{line}") fails Mistake { line_number: 2, problem: expected }
+  }
+}
+
+test "a scene has one area, at least one source and at most one title" {
+  expect parse("") fails Mistake { line_number: none, problem: :no_area }
+  expect parse("area 0 0 1 1") fails Mistake { line_number: none, problem: :no_source }
+  expect parse("{sample}\narea 0 0 1 1") fails Mistake { line_number: 9, problem: :second_area }
+  expect parse("{sample}\ntitle Again") fails Mistake { line_number: 9, problem: :second_title }
+}
+
+test "a damaged file is read or refused, and never panics" (position: u16, inserted: Text) {
+  at = Int(position) % sample.size
+  _ = parse("{sample[..at]}{inserted}{sample[at + 1..]}") catch _ { return }
+}
