@@ -3,7 +3,7 @@
 import unicode
 import ./acoustics { Barrier, Distance, Level, Loss, Source }
 import ./geometry { Coordinate, Point, Segment }
-import ./spectrum { Decibels, octave_count }
+import ./spectrum { Decibels, Spectrum, octave_count }
 
 pub data Area { southwest: Point, northeast: Point }
   where southwest.x < northeast.x and southwest.y < northeast.y
@@ -21,6 +21,25 @@ pub data Scene {
   barriers: List<NamedBarrier>,
   addresses: List<Address>,
 } where sources.size > 0
+
+// The parts of a scene that decide its levels.
+pub type Soundscape { sources: List<Source>, barriers: List<Barrier> }
+
+pub fn Scene.soundscape(self) -> Soundscape {
+  Soundscape {
+    sources: @sources.map(named => named.source),
+    barriers: @barriers.map(named => named.barrier),
+  }
+}
+
+pub fn Soundscape.heard_at(self, listener: Point) -> Spectrum {
+  acoustics.heard_at(listener, @sources, @barriers)
+}
+
+// The level of each source by itself, in the scene's order.
+pub fn Soundscape.each_level_at(self, listener: Point) -> List<F64> {
+  @sources.map(source => source.heard_at(listener, @barriers).level())
+}
 
 pub table Problem   | message: Str {
   unknown_keyword   | "a line begins with title, area, source, wall, berm or address"
