@@ -8,6 +8,10 @@ import ./spectrum { Decibels, Spectrum, octave_count }
 pub data Area { southwest: Point, northeast: Point }
   where southwest.x < northeast.x and southwest.y < northeast.y
 
+// These are in decimeters.
+pub fn Area.width(self) -> Int { @northeast.x - @southwest.x }
+pub fn Area.height(self) -> Int { @northeast.y - @southwest.y }
+
 pub type BarrierKind = wall | berm
 
 pub data NamedSource { name: Text, source: Source }
