@@ -11,7 +11,7 @@ pub type MapSize = Int where 100 <= it <= 10_000
 pub type Grid { pub readonly width: Size, pub readonly height: Size, levels: List<F32> }
   where width > 0 and height > 0 and levels.size == width * height
 
-fn Grid.filled_by(width: Size, height: Size, level: pure fn(Int, Int) -> F32) -> Grid {
+pub fn Grid.filled_by(width: Size, height: Size, level: pure fn(Int, Int) -> F32) -> Grid {
   Grid {
     width,
     height,
@@ -25,13 +25,17 @@ pub fn Grid.at(self, x: Int, y: Int) -> F32 {
   @levels[y * @width + x]
 }
 
-// How fast the level changes at a place, in decibels for each step of the grid.
-pub fn Grid.slope(self, x: Int, y: Int) -> F32 {
-  (left, right) = (max(x - 1, 0), min(x + 1, @width - 1))
-  (top, bottom) = (max(y - 1, 0), min(y + 1, @height - 1))
-  across = (@at(right, y) - @at(left, y)) / F32(max(right - left, 1))
-  down = (@at(x, bottom) - @at(x, top)) / F32(max(bottom - top, 1))
-  vec2(across, down).length()
+// How fast the level at a place approaches `target`, in decibels for each step of the grid. Only
+// the neighbors on the target's side count. Otherwise a cliff that leads away from a contour would
+// make it seem near, and the map would show a line that isn't there.
+pub fn Grid.slope_toward(self, x: Int, y: Int, target: F32) -> F32 {
+  here = @at(x, y)
+  direction: F32 = if target < here { -1 } else { 1 }
+  left = direction * (@at(max(x - 1, 0), y) - here)
+  right = direction * (@at(min(x + 1, @width - 1), y) - here)
+  up = direction * (@at(x, max(y - 1, 0)) - here)
+  down = direction * (@at(x, min(y + 1, @height - 1)) - here)
+  vec2(max(max(left, right), 0), max(max(up, down), 0)).length()
 }
 
 // How an area is divided into cells and pixels.

@@ -37,9 +37,11 @@ test "away from the source, the wall and the edges, a pixel has the level of its
   }
 }
 
-test "the slope is the same at the edges as in the middle" {
+test "the slope only counts the neighbors that lead toward the target" {
   ramp = Grid.filled_by(3, 3, (x, y) => F32(3 * x + 4 * y))
-  expect ramp.slope(each(0..3), each(0..3)) == 5
+  expect ramp.slope_toward(1, 1, each(F32(-50), F32(50))) == 5
+  expect ramp.slope_toward(0, 0, 50) == 5
+  expect ramp.slope_toward(0, 0, -50) == 0
 }
 
 test "any area has a finite level at every pixel" (area: Area) {

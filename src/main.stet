@@ -1,28 +1,55 @@
-// The command: reads a scene, and prints the levels at its addresses.
+// The command: reads a scene, saves its map, and prints the levels at its addresses.
 import cli
 import io
 import system
+import ./bands { ContourLevel, Contours, Step }
+import ./grid { MapSize, View }
+import ./relief
 import ./report
 import ./scene { Scene }
 
-// Prints the level at each address in a scene.
-data Options { scene_file: cli.File }
+// Saves a map of the noise in a scene as a PPM, and prints the level at each address.
+data Options {
+  scene_file: cli.File,
+  map_file: cli.File,
+  lowest: ContourLevel = 40,   // the lowest contour, in dB(A)
+  highest: ContourLevel = 80,  // the highest contour, in dB(A)
+  step: Step = 5,              // the decibels between contours
+  size: MapSize = 1000,        // the pixels along the map's longer side
+} where lowest <= highest, "--lowest is above --highest"
 
-Options is cli.Cli { scene_file as "SCENE" }
+Options is cli.Cli { scene_file as "SCENE", map_file as "MAP" }
 
 // The ways that a run can fail. Each one holds the message for the user.
-type Failure = bad_scene(Text) | read_failed(Text) | write_failed(Text)
+type Failure = bad_scene(Text) | bad_file(Text) | write_failed(Text)
 
 fn read_scene(file: cli.File) -> Scene {
-  text = io.read_text(file.path()) catch e { fail Failure.read_failed("{e}") }
+  text = io.read_text(file.path()) catch e { fail Failure.bad_file("{e}") }
   scene.parse(text) catch mistake {
     place = if mistake.line_number is some(number) { "{file.text()}:{number}" } else { file.text() }
     fail Failure.bad_scene("{place}: {mistake.problem.message}")
   }
 }
 
+fn draw_map(site: Scene, options: Options) -> List<u8> {
+  contours = Contours { lowest: options.lowest, highest: options.highest, step: options.step }
+  view = View(site.area, options.size)
+  relief.draw(view.pixel_levels(view.cell_levels(site.soundscape())), contours).to_ppm()
+}
+
 fn run(options: Options) {
   site = read_scene(options.scene_file)
+  map_path = options.map_file.path()
+  is_the_scene = io.is_same_file(options.scene_file.path(), map_path) catch e {
+    fail Failure.bad_file("{e}")
+  }
+
+  if is_the_scene { fail Failure.bad_file("the map would overwrite the scene") }
+
+  io.save(map_path, draw_map(site, options)) catch e {
+    fail Failure.write_failed("the map wasn't saved: {e}")
+  }
+
   io.with_stdout(print => print(report.address_table(site))) catch e {
     fail Failure.write_failed("the table is incomplete: {e}")
   }
@@ -37,7 +64,7 @@ fn main() -> u8 {
   run(options) catch failure {
     return match failure {
       :bad_scene(message) => report_error(1, message)
-      :read_failed(message) => report_error(2, message)
+      :bad_file(message) => report_error(2, message)
       :write_failed(message) => report_error(3, message)
     }
   }

@@ -1,5 +1,5 @@
 // These tests run the real main on a simulated machine.
-import server/scenarios { CommandResult, run_command }
+import server/scenarios { CommandResult, read_file, read_file_bytes, run_command }
 
 // Worked by hand: 80 dB in every octave is 87.0 dB(A). Midway, each source is 14.0 dB down. Behind
 // the fence, the pump is 20 + 15 dB down and the fan is 26.0 + 15 dB down.
@@ -32,16 +32,50 @@ fn refusal(exit_code: u8, message: Str) -> CommandResult {
 
 test "it prints the level at each address" with scenarios {
   with_tool(() => {
-    expect run_command("yard") == CommandResult { stdout: yard_table }
+    expect run_command("yard map --size 120") == CommandResult { stdout: yard_table }
   })
 }
 
 test "it says what's wrong with a scene, and where" with scenarios {
   with_tool(() => {
-    expect run_command("typo")
+    expect run_command("typo map")
       == refusal(1, "typo:2: a line begins with title, area, source, wall, berm or address")
-    expect run_command("empty")
+    expect run_command("empty map")
       == refusal(1, "empty: there is no area line, to say what the map covers")
-    expect run_command("missing") == refusal(2, "\"missing\": no such file or folder")
+    expect run_command("missing map") == refusal(2, "\"missing\": no such file or folder")
+  })
+}
+
+test "it saves the map as a PPM" with scenarios {
+  with_tool(() => {
+    expect run_command("yard map --size 120").exit_code == 0
+    map = read_file_bytes("map") else panic("the map was saved")
+    header = "P6\n120 40\n255\n"
+    expect map.starts_with(header)
+    expect map.size == header.size + 3 * 120 * 40
+  })
+}
+
+test "the map never overwrites the scene" with scenarios {
+  with_tool(() => {
+    expect run_command("yard ./yard") == refusal(2, "the map would overwrite the scene")
+    expect read_file("yard") == yard
+  })
+}
+
+test "it says when the map can't be saved" with scenarios {
+  with_tool(() => {
+    expect run_command("yard nowhere/map --size 120")
+      == refusal(3, "the map wasn't saved: \"nowhere/map\": no such file or folder")
+  })
+}
+
+test "options that are out of range are refused" with scenarios {
+  with_tool(() => {
+    for options in ["--step 0", "--size 99", "--size 10001", "--lowest 81", "--highest 201"] {
+      expect run_command("yard map {options}").exit_code == 2
+    }
+
+    expect read_file_bytes("map") is none
   })
 }

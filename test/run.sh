@@ -3,5 +3,5 @@
 set -eu
 project=$(dirname "$0")/..
 
-"$PROGRAM" "$project/examples/canal-street.txt" > table
+"$PROGRAM" "$project/examples/canal-street.txt" map.ppm > table
 diff "$project/test/canal-street.out" table
