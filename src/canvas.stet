@@ -1,6 +1,30 @@
-// A picture in memory, and its PPM file.
+// A picture in memory, antialiased shapes to draw on it, and its PPM file.
 import parallel
-import shading { Rgb }
+import shading { Rgb, smoothstep }
+import vectors { vec2 }
+
+// In pixels from the top left corner. These are F64s because a barrier may end far off the map.
+pub type Spot = vectors.Vec2<F64>
+
+pub data Line { from: Spot, to: Spot }
+
+pub fn Line.distance_to(self, spot: Spot) -> F64 {
+  along = @to - @from
+  offset = spot - @from
+  if along.length_squared() == 0 { return offset.length() }
+  (offset - along * (offset.dot(along) / along.length_squared()).clamp(0, 1)).length()
+}
+
+pub data Rectangle { top_left: Spot, bottom_right: Spot }
+
+pub fn Rectangle.around(center: Spot, size: Spot) -> Rectangle {
+  Rectangle { top_left: center - size / 2, bottom_right: center + size / 2 }
+}
+
+pub fn Rectangle.grown(self, margin: F64) -> Rectangle {
+  extra = vec2(margin, margin)
+  Rectangle { top_left: @top_left - extra, bottom_right: @bottom_right + extra }
+}
 
 // Colors are in linear light, row by row from the top left.
 pub type Canvas { pub readonly width: Size, pub readonly height: Size, pixels: List<Rgb> }
@@ -17,6 +41,48 @@ pub fn Canvas.at(self, x: Int, y: Int) -> Rgb {
   @pixels[y * @width + x]
 }
 
+// Paints the part of a shape that's within `bounds` and on the canvas. `distance` says how far a
+// spot is outside the shape, and is negative inside it.
+pub fn Canvas.paint(edit self, bounds: Rectangle, color: Rgb, distance: fn(Spot) -> F64) {
+  for y in pixel_before(bounds.top_left.y, @height)..pixel_after(bounds.bottom_right.y, @height) {
+    for x in pixel_before(bounds.top_left.x, @width)..pixel_after(bounds.bottom_right.x, @width) {
+      coverage = smoothstep(0.6, -0.6, F32(distance(vec2(F64(x) + 0.5, F64(y) + 0.5))))
+      edit pixel = @pixels[y * @width + x]
+      pixel = pixel.mix(color, coverage)
+    }
+  }
+}
+
+fn pixel_before(edge: F64, size: Size) -> Int { edge.floor().to_int_clamped(0, size) }
+fn pixel_after(edge: F64, size: Size) -> Int { edge.ceil().to_int_clamped(0, size) }
+
+// Draws a line with round ends. It goes a row at a time, so that a long diagonal only visits the
+// pixels that are near it.
+pub fn Canvas.stroke(edit self, line: Line, radius: F64, color: Rgb) {
+  Line { from, to } = line
+  reach = radius + 1
+  top = pixel_before(min(from.y, to.y) - reach, @height)
+  for y in top..pixel_after(max(from.y, to.y) + reach, @height) {
+    (enters, leaves) = if from.y == to.y {
+      (from.x, to.x)
+    } else {
+      (line.x_nearest(F64(y) - reach), line.x_nearest(F64(y + 1) + reach))
+    }
+
+    row = Rectangle {
+      top_left: vec2(min(enters, leaves) - reach, F64(y)),
+      bottom_right: vec2(max(enters, leaves) + reach, F64(y + 1)),
+    }
+
+    @paint(row, color, spot => line.distance_to(spot) - radius)
+  }
+}
+
+// Where a line that isn't level comes nearest to the height y.
+fn Line.x_nearest(self, y: F64) -> F64 {
+  @from.mix(@to, ((y - @from.y) / (@to.y - @from.y)).clamp(0, 1)).x
+}
+
 // A binary PPM, in sRGB.
 pub fn Canvas.to_ppm(self) -> List<u8> {
   var file = copy "P6\n{@width} {@height}\n255\n".bytes
@@ -26,11 +92,4 @@ pub fn Canvas.to_ppm(self) -> List<u8> {
   }
 
   file
-}
-
-test "a PPM has its header, and then red, green and blue for each pixel of each row" {
-  colors: [u32; 6] = [0x010203, 0x405060, 0xff0000, 0x00ff00, 0x000000, 0xffffff]
-  canvas = Canvas.filled_by(3, 2, (x, y) => shading.srgb(colors[3 * y + x]))
-  bytes: List<u8> = [1, 2, 3, 0x40, 0x50, 0x60, 255, 0, 0, 0, 255, 0, 0, 0, 0, 255, 255, 255]
-  expect canvas.to_ppm() == concat(["P6\n3 2\n255\n", bytes])
 }

@@ -49,10 +49,10 @@ test "it says what's wrong with a scene, and where" with scenarios {
 test "it saves the map as a PPM" with scenarios {
   with_tool(() => {
     expect run_command("yard map --size 120").exit_code == 0
-    map = read_file_bytes("map") else panic("the map was saved")
+    picture = read_file_bytes("map") else panic("the map was saved")
     header = "P6\n120 40\n255\n"
-    expect map.starts_with(header)
-    expect map.size == header.size + 3 * 120 * 40
+    expect picture.starts_with(header)
+    expect picture.size == header.size + 3 * 120 * 40
   })
 }
 

@@ -1,0 +1,46 @@
+// How barriers, sources and addresses look, on the map and in its key.
+import shading { Rgb, srgb, white }
+import vectors { vec2 }
+import ./canvas { Canvas, Line, Rectangle, Spot }
+import ./scene { BarrierKind }
+
+pub const ink = srgb(0x1d1a24)
+
+// No marker reaches farther than this from its center, in pixels.
+pub const marker_radius = 8.0
+
+table barrier_style(kind: BarrierKind) -> (F64, Rgb) {
+  :wall => (2.0, ink)
+  :berm => (3.5, srgb(0x3f6b35))
+}
+
+// All of the white edges go down first, so that barriers that meet look joined.
+pub fn draw_barriers(edit canvas: Canvas, barriers: [(BarrierKind, Line)]) {
+  for (kind, line) in barriers { canvas.stroke(line, barrier_style(kind).0 + 1.2, white) }
+  for (kind, line) in barriers {
+    (radius, color) = barrier_style(kind)
+    canvas.stroke(line, radius, color)
+  }
+}
+
+// A bull's-eye.
+pub fn draw_source(edit canvas: Canvas, center: Spot) {
+  for (radius, color) in [(7.0, white), (5.5, ink), (3.7, white), (2.2, ink)] {
+    canvas.paint(marker_bounds(center), color, spot => (spot - center).length() - radius)
+  }
+}
+
+// A house.
+pub fn draw_address(edit canvas: Canvas, center: Spot) {
+  for (margin, color) in [(1.4, white), (0.0, srgb(0x174a8b))] {
+    canvas.paint(marker_bounds(center), color, spot => {
+      offset = spot - center
+      roof = (offset.x.abs() - offset.y - 6) * 0.707
+      max(roof, max(offset.x.abs(), offset.y) - 5) - margin
+    })
+  }
+}
+
+pub fn marker_bounds(center: Spot) -> Rectangle {
+  Rectangle.around(center, vec2(marker_radius, marker_radius) * 2)
+}
