@@ -1,0 +1,100 @@
+// Measures and draws a line of text.
+import shading { Rgb }
+import unicode
+import vectors { vec2 }
+import ./canvas { Canvas, Line, Rectangle, Spot }
+import ./glyphs
+
+// These are in the outlines' units.
+const capital_height = 10.0
+const letter_gap = 2.5
+const space_width = 2.0
+const pen_radius = 0.68
+
+const lines_per_curve = 6
+
+data Glyph { lines: List<Line>, width: F64 }
+
+const font = Map.of(glyphs.outlines, ((character, outline)) => (character, trace(outline)))
+const missing = trace(glyphs.missing)
+const space = Glyph { lines: [], width: space_width }
+
+fn trace(outline: Str) -> Glyph {
+  var lines = List<Line>()
+  for stroke in outline.split(';') {
+    var pen: Spot? = none, bend: Spot? = none
+    for word in stroke.words() {
+      if word.strip_prefix("~") is some(point) {
+        bend = parse_point(point)
+        continue
+      }
+
+      to = parse_point(word)
+      if pen is some(from) { lines.append(join(from, bend.take(), to)) }
+      pen = to
+    }
+  }
+
+  Glyph { width: lines.map(line => max(line.from.x, line.to.x)).max() else 0, lines }
+}
+
+// An outline's y grows upward, and a canvas's downward.
+fn parse_point(text: Str) -> Spot {
+  [x, y] = text.split(',').filter_map(part => part.to_float()) else panic("a point is x,y")
+  vec2(x, -y)
+}
+
+// A straight line, or the pieces of a quadratic curve.
+fn join(from: Spot, bend: Spot?, to: Spot) -> List<Line> {
+  toward = bend else return [Line { from, to }]
+  points = List.filled_by(lines_per_curve + 1, i => {
+    t = F64(i) / lines_per_curve
+    from.mix(toward, t).mix(toward.mix(to, t), t)
+  })
+
+  List.filled_by(lines_per_curve, i => Line { from: points[i], to: points[i + 1] })
+}
+
+// Text that's ready to draw. `height` is that of a capital, in pixels.
+pub type Lettering { glyphs: List<Glyph>, pub readonly height: F64 }
+
+// A letter with an accent is drawn without it.
+pub fn Lettering.new(text: Str, height: F64) -> Lettering {
+  letters =
+    unicode.nfkd(text).char_list().filter(c => not unicode.category(c).label.starts_with("M"))
+  Lettering {
+    glyphs: letters.map(c => if c.is_space() { space } else { font.get(c) else missing }),
+    height,
+  }
+}
+
+fn Lettering.scale(self) -> F64 { @height / capital_height }
+
+pub fn Lettering.width(self) -> F64 {
+  max(@glyphs.map(glyph => glyph.width + letter_gap).sum() - letter_gap, 0) * @scale()
+}
+
+// `start` is the left end of the baseline. `spread` thickens the strokes by that many pixels.
+pub fn Lettering.draw(self, edit canvas: Canvas, start: Spot, color: Rgb, spread: F64 = 0) {
+  scale = @scale()
+  radius = pen_radius * scale + spread
+  var origin = start
+  for glyph in @glyphs {
+    bounds = Rectangle {
+      top_left: origin + vec2(0.0, -11.0) * scale,
+      bottom_right: origin + vec2(glyph.width, 3.0) * scale,
+    }
+
+    canvas.paint(bounds.grown(radius + 1), color, spot => {
+      glyph.distance_to((spot - origin) / scale) * scale - radius
+    })
+
+    origin.x += (glyph.width + letter_gap) * scale
+  }
+}
+
+fn Glyph.distance_to(self, spot: Spot) -> F64 {
+  var nearest = F64.infinity()
+  for line in @lines { nearest = min(nearest, line.distance_to(spot)) }
+  nearest
+}

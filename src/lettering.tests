@@ -1,0 +1,35 @@
+test "every letter and digit has a glyph of its own" {
+  characters = "0123456789ABCDEFGHIJKLMNOPQRSTUVWXYZabcdefghijklmnopqrstuvwxyz".char_list()
+  drawn = characters.map(c => font.get(c) else missing)
+  expect not drawn.has(missing)
+  for glyph in drawn { expect drawn.count(other => other == glyph) == 1 }
+}
+
+test "every glyph stays inside the bounds that are painted for it" {
+  for _, glyph in font {
+    for line in glyph.lines {
+      for end in [line.from, line.to] { expect -0.1 < end.x <= glyph.width and -11 <= end.y < 3.1 }
+    }
+  }
+}
+
+test "accents are dropped, and other scripts become boxes" {
+  expect Lettering("Café", 10) == Lettering("Cafe", 10)
+  expect Lettering("東", 10).glyphs == [missing]
+}
+
+test "text stands on its baseline, and is as wide as it measures" {
+  text = Lettering("HI", 20)
+  expect text.width() == 19
+  expect Lettering("", 20).width() == 0
+
+  var page = Canvas.filled_by(40, 40, (_, _) => shading.white)
+  text.draw(edit page, vec2(10.5, 30.5), shading.black)
+  for (x, y) in [(10, 30), (10, 10), (29, 30), (29, 10), (17, 20)] {
+    expect page.at(x, y) == shading.black
+  }
+
+  for (x, y) in [(7, 20), (32, 20), (10, 7), (10, 33), (17, 26)] {
+    expect page.at(x, y) == shading.white
+  }
+}
