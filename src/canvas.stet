@@ -41,6 +41,22 @@ pub fn Canvas.at(self, x: Int, y: Int) -> Rgb {
   @pixels[y * @width + x]
 }
 
+// Replaces a block of pixels. `color` is given each pixel's place within the block.
+pub fn Canvas.fill(
+  edit self,
+  left: Int,
+  top: Int,
+  width: Int,
+  height: Int,
+  color: fn(Int, Int) -> Rgb,
+) {
+  require 0 <= left, left + width <= @width, 0 <= top, top + height <= @height
+
+  for y in 0..height {
+    for x in 0..width { @pixels[(top + y) * @width + left + x] = color(x, y) }
+  }
+}
+
 // Paints the part of a shape that's within `bounds` and on the canvas. `distance` says how far a
 // spot is outside the shape, and is negative inside it.
 pub fn Canvas.paint(edit self, bounds: Rectangle, color: Rgb, distance: fn(Spot) -> F64) {

@@ -16,7 +16,10 @@ pub const outlines: List<(Char, Text)> = [
   ('5', "5.5,10 .9,10 .4,5.6 ~1.5,6.3 3,6.3 ~6,6.3 6,3.2 ~6,0 3,0 ~1,0 0,1.2"),
   ('6', "5,10 ~0,10 0,3.6 ~0,0 3,0 ~6,0 6,3.1 ~6,6.2 3.2,6.2 ~.8,6.2 0,4"),
   ('7', "0,10 6,10 2,0"),
-  ('8', "3,5.4 ~.4,5.6 .4,7.7 ~.4,10 3,10 ~5.6,10 5.6,7.7 ~5.6,5.6 3,5.4; 3,5.4 ~0,5 0,2.6 ~0,0 3,0 ~6,0 6,2.6 ~6,5 3,5.4"),
+  (
+    '8',
+    "3,5.4 ~.4,5.6 .4,7.7 ~.4,10 3,10 ~5.6,10 5.6,7.7 ~5.6,5.6 3,5.4; 3,5.4 ~0,5 0,2.6 ~0,0 3,0 ~6,0 6,2.6 ~6,5 3,5.4",
+  ),
   ('9', "1,0 ~6,0 6,6.4 ~6,10 3,10 ~0,10 0,6.9 ~0,3.8 2.8,3.8 ~5.2,3.8 6,6"),
   ('A', "0,0 4,10 8,0; 1.3,3.2 6.7,3.2"),
   ('B', "0,5.3 3.4,5.3 ~6.5,5.3 6.5,2.7 ~6.5,0 3.4,0 0,0 0,10 3,10 ~6,10 6,7.7 ~6,5.3 3,5.3"),
@@ -36,7 +39,10 @@ pub const outlines: List<(Char, Text)> = [
   ('P', "0,0 0,10 3.2,10 ~6.3,10 6.3,7.1 ~6.3,4.2 3.2,4.2 0,4.2"),
   ('Q', "4.2,0 ~0,0 0,5 ~0,10 4.2,10 ~8.4,10 8.4,5 ~8.4,0 4.2,0; 5,2.5 8.4,-1"),
   ('R', "0,0 0,10 3.2,10 ~6.2,10 6.2,7.3 ~6.2,4.6 3.2,4.6 0,4.6; 3.4,4.6 6.5,0"),
-  ('S', "6,8.8 ~5,10 3.2,10 ~.3,10 .3,7.6 ~.3,5.8 3.2,5.2 ~6.4,4.5 6.4,2.5 ~6.4,0 3.2,0 ~1,0 0,1.4"),
+  (
+    'S',
+    "6,8.8 ~5,10 3.2,10 ~.3,10 .3,7.6 ~.3,5.8 3.2,5.2 ~6.4,4.5 6.4,2.5 ~6.4,0 3.2,0 ~1,0 0,1.4",
+  ),
   ('T', "0,10 7,10; 3.5,10 3.5,0"),
   ('U', "0,10 0,3.6 ~0,0 3.5,0 ~7,0 7,3.6 7,10"),
   ('V', "0,10 3.8,0 7.6,10"),
@@ -50,19 +56,28 @@ pub const outlines: List<(Char, Text)> = [
   ('d', "5.5,10.4 5.5,0; 5.5,5.3 ~4.5,7 2.7,7 ~0,7 0,3.5 ~0,0 2.7,0 ~4.5,0 5.5,1.7"),
   ('e', "0,3.7 5.5,3.7 ~5.5,7 2.8,7 ~0,7 0,3.5 ~0,0 3,0 ~4.3,0 5.2,.7"),
   ('f', "4,10.3 ~1.4,10.7 1.4,8 1.4,0; 0,7 3.8,7"),
-  ('g', "5.5,7 5.5,0 ~5.5,-3 2.6,-3 ~1.4,-3 .6,-2.5; 5.5,5.3 ~4.5,7 2.7,7 ~0,7 0,3.6 ~0,.2 2.7,.2 ~4.5,.2 5.5,1.9"),
+  (
+    'g',
+    "5.5,7 5.5,0 ~5.5,-3 2.6,-3 ~1.4,-3 .6,-2.5; 5.5,5.3 ~4.5,7 2.7,7 ~0,7 0,3.6 ~0,.2 2.7,.2 ~4.5,.2 5.5,1.9",
+  ),
   ('h', "0,10.4 0,0; 0,5.2 ~1,7 2.9,7 ~5.2,7 5.2,4.5 5.2,0"),
   ('i', "0,0 0,7; 0,9.7 0,10.1"),
   ('j', "1.6,7 1.6,-1.2 ~1.6,-3 0,-3; 1.6,9.7 1.6,10.1"),
   ('k', "0,10.4 0,0; 4.6,7 0,2.6; 1.8,4.2 5,0"),
   ('l', "0,10.4 0,0"),
-  ('m', "0,7 0,0; 0,5.3 ~.9,7 2.4,7 ~4.4,7 4.4,4.7 4.4,0; 4.4,5.3 ~5.3,7 6.8,7 ~8.8,7 8.8,4.7 8.8,0"),
+  (
+    'm',
+    "0,7 0,0; 0,5.3 ~.9,7 2.4,7 ~4.4,7 4.4,4.7 4.4,0; 4.4,5.3 ~5.3,7 6.8,7 ~8.8,7 8.8,4.7 8.8,0",
+  ),
   ('n', "0,7 0,0; 0,5.2 ~1,7 2.9,7 ~5.2,7 5.2,4.5 5.2,0"),
   ('o', "2.9,0 ~0,0 0,3.5 ~0,7 2.9,7 ~5.8,7 5.8,3.5 ~5.8,0 2.9,0"),
   ('p', "0,7 0,-3; 0,5.3 ~1,7 2.8,7 ~5.5,7 5.5,3.5 ~5.5,0 2.8,0 ~1,0 0,1.7"),
   ('q', "5.5,7 5.5,-3; 5.5,5.3 ~4.5,7 2.7,7 ~0,7 0,3.5 ~0,0 2.7,0 ~4.5,0 5.5,1.7"),
   ('r', "0,7 0,0; 0,4.6 ~.9,7.1 3.3,7"),
-  ('s', "4.5,6.4 ~3.7,7 2.4,7 ~.2,7 .2,5.3 ~.2,4.1 2.4,3.6 ~4.8,3.1 4.8,1.8 ~4.8,0 2.3,0 ~.9,0 0,.7"),
+  (
+    's',
+    "4.5,6.4 ~3.7,7 2.4,7 ~.2,7 .2,5.3 ~.2,4.1 2.4,3.6 ~4.8,3.1 4.8,1.8 ~4.8,0 2.3,0 ~.9,0 0,.7",
+  ),
   ('t', "1.3,9.2 1.3,2 ~1.3,-.4 3.8,.1; 0,7 3.8,7"),
   ('u', "5.2,7 5.2,0; 5.2,1.8 ~4.2,0 2.3,0 ~0,0 0,2.5 0,7"),
   ('v', "0,7 2.8,0 5.6,7"),

@@ -9,7 +9,7 @@ import ./glyphs
 const capital_height = 10.0
 const letter_gap = 2.5
 const space_width = 2.0
-const pen_radius = 0.68
+const pen_radius = 0.76
 
 const lines_per_curve = 6
 

@@ -4,7 +4,7 @@ import io
 import system
 import ./bands { ContourLevel, Contours, Step }
 import ./grid { MapSize, View }
-import ./map
+import ./page
 import ./report
 import ./scene { Scene }
 
@@ -33,7 +33,7 @@ fn read_scene(file: cli.File) -> Scene {
 
 fn draw_map(site: Scene, options: Options) -> List<u8> {
   contours = Contours { lowest: options.lowest, highest: options.highest, step: options.step }
-  map.draw(site, View(site.area, options.size), contours).to_ppm()
+  page.draw(site, View(site.area, options.size), contours).to_ppm()
 }
 
 fn run(options: Options) {

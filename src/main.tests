@@ -50,9 +50,9 @@ test "it saves the map as a PPM" with scenarios {
   with_tool(() => {
     expect run_command("yard map --size 120").exit_code == 0
     picture = read_file_bytes("map") else panic("the map was saved")
-    header = "P6\n120 40\n255\n"
+    header = "P6\n688 212\n255\n"
     expect picture.starts_with(header)
-    expect picture.size == header.size + 3 * 120 * 40
+    expect picture.size == header.size + 3 * 688 * 212
   })
 }
 

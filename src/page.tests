@@ -1,0 +1,26 @@
+fn yard_page(area: Str, contours: Contours) -> Canvas {
+  site = scene.parse("area {area}\nsource Pump: 20 45  1  80 80 80 80 80 80 80 80")
+  draw(site, View(site.area, 100), contours)
+}
+
+const usual = Contours { lowest: 40, highest: 80, step: 5 }
+
+expect [0.03, 1.0, 1.9, 42.0, 50.0, 999.0].map(round_length) == [0.02, 1, 1, 20, 50, 500]
+
+test "the legend has each band's color, from quiet to loud" {
+  page = yard_page("0 0 100 60", usual)
+  for band, color in relief.palette(usual) { expect page.at(76 + 58 * band + 29, 145) == color }
+}
+
+test "the scale bar is as long as it says" {
+  // A pixel is a meter, so the bar stands for 100 m, and its ticks are 100 pixels apart.
+  page = yard_page("0 0 100 60", usual)
+  ticks = List.filled_by(120, i => 512 + i).filter(x => page.at(x, 201).g < 0.5)
+  expect ticks == [517, 518, 617, 618]
+}
+
+test "the page has room for the most bands and the fewest, and for any shape of area" {
+  area = each("0 0 0.1 0.1", "0 0 9000 0.1", "-100000000 -100000000 100000000 100000000")
+  page = yard_page(area, Contours { lowest: -100, highest: 200, step: each(1, 300) })
+  expect page.width == 688
+}
