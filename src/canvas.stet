@@ -26,6 +26,22 @@ pub fn Rectangle.grown(self, margin: F64) -> Rectangle {
   Rectangle { top_left: @top_left - extra, bottom_right: @bottom_right + extra }
 }
 
+pub fn Rectangle.overlaps(self, other: Rectangle) -> Bool {
+  @top_left.x < other.bottom_right.x
+    and other.top_left.x < @bottom_right.x
+    and @top_left.y < other.bottom_right.y
+    and other.top_left.y < @bottom_right.y
+}
+
+// A line misses a rectangle that's beyond its ends, or wholly to one side of it.
+pub fn Line.touches(self, rectangle: Rectangle) -> Bool {
+  extent = Rectangle { top_left: @from.min(@to), bottom_right: @from.max(@to) }
+  half_size = (rectangle.bottom_right - rectangle.top_left) / 2
+  across = (@to - @from).perpendicular()
+  extent.overlaps(rectangle)
+    and across.dot(rectangle.top_left + half_size - @from).abs() <= across.abs().dot(half_size)
+}
+
 // Colors are in linear light, row by row from the top left.
 pub type Canvas { pub readonly width: Size, pub readonly height: Size, pixels: List<Rgb> }
   where pixels.size == width * height

@@ -42,3 +42,12 @@ test "open ground has the color of the level that an address there would be give
 
   expect shown == [4, 3, 0]
 }
+
+test "a contour is numbered on its line, and not where others crowd it" {
+  gentle = Grid.filled_by(41, 41, (x, _) => 54.95 + 0.1 * F32(x - 20))
+  expect lone_contour_at(gentle, 20, 20, contours) == 3
+  expect lone_contour_at(gentle, 21, 20, contours) is none
+
+  steep = Grid.filled_by(41, 41, (x, _) => 54.95 + F32(x - 20))
+  expect lone_contour_at(steep, 20, 20, contours) is none
+}
