@@ -15,3 +15,21 @@
 4. A path crosses a barrier, or doesn't, whichever end it's traced from.
 5. A louder cell is never in a lower band of the map.
 6. Sound never leaks through the joint where two barriers meet.
+
+## Other rules
+- A source's level stops rising at 1 m from it, or at its reference distance if that's nearer.
+- A source or an address that's exactly on a barrier isn't shielded by it, on either side. Nor is a
+  path that runs along one.
+- Walls and berms differ only in how they're drawn.
+- Sources, barriers and addresses outside the area still count, and the addresses are still printed.
+- Levels are rounded to the nearest tenth, so a printed total can pass rule 2's bound by up to 0.1 dB.
+  A level that's exactly on a contour is in the band above it.
+- If two sources are equally loud at an address, the table names the first.
+- A source's levels are from -100 to 200 dB, a loss is from 0 to 200 dB, and a position is within
+  100,000 km of the origin on each axis. A barrier's ends have to differ.
+- A cell is half a pixel wide, rounded up to whole decimeters.
+- The map's labels go to sources first, and then to addresses, barriers and contours. One that has no
+  room is left out. Text is the same size on any map, so a greater `--size` makes room for more.
+- Names on the map lose their accents, and a character that the font lacks is a box. The table has
+  them as they were written.
+- The map replaces a file of the same name, unless that's the scene.
