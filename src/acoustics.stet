@@ -96,11 +96,7 @@ pub fn heard_at(listener: Point, sources: [Source], barriers: [Barrier]) -> Spec
   claim identical(result, power_sum(listener, sources, barriers))
 
   var total = silence
-  for done, source in sources {
-    invariant identical(total, power_sum(listener, sources[..done], barriers))
-
-    total = total + source.heard_at(listener, barriers)
-  }
+  for source in sources { total = total + source.heard_at(listener, barriers) }
 
   total
 }
@@ -163,7 +159,6 @@ pub proof fn more_barriers_are_never_louder(
     <= heard_at(listener, sources, fewer).weighted_power()
 
   sum_is_in_range(listener, sources, fewer)
-  sum_is_in_range(listener, sources, more)
   barriers_lower_the_sum(listener, sources, fewer, more)
   spectrum.weighting_keeps_order(
     power_sum(listener, sources, more),

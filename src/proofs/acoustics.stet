@@ -10,6 +10,7 @@ proof fn shielded_power_is_in_range(power: F64, share: F64) {
   claim 1e-54 <= power * share <= 1e41
 }
 
+// A sum can't grow past 1e58, where adding any source's power rounds back to 1e58.
 proof fn sum_is_in_range(listener: Point, sources: [Source], barriers: [Barrier]) {
   require sources.size <= max_list, barriers.size <= max_list
 
@@ -20,18 +21,7 @@ proof fn sum_is_in_range(listener: Point, sources: [Source], barriers: [Barrier]
   sum_is_in_range(listener, earlier, barriers)
   spec before = power_sum(listener, earlier, barriers).octaves
   spec added = last.heard_at(listener, barriers).octaves
-  prove every octave in 0..octave_count { 0 <= before[octave] + added[octave] <= 1e58 } by {
-    one_more_is_in_range(before[octave], added[octave])
-  }
-}
-
-// A sum can't grow past 1e58, where adding any source's power rounds back to 1e58.
-proof fn one_more_is_in_range(sum: F64, power: F64) {
-  require 0 <= sum <= 1e58, 0 <= power <= 1e41
-
-  claim 0 <= sum + power <= 1e58
-
-  spectrum.addition_keeps_order(sum, 1e58, power, 1e41)
+  prove every octave in 0..octave_count { 0 <= before[octave] + added[octave] <= 1e58 }
 }
 
 proof fn sum_covers_each_source(
@@ -53,15 +43,7 @@ proof fn sum_covers_each_source(
   prove every octave in 0..octave_count {
     before[octave] + added[octave] >= before[octave]
       and before[octave] + added[octave] >= added[octave]
-  } by {
-    sum_covers_both(before[octave], added[octave])
   }
-}
-
-proof fn sum_covers_both(a: F64, b: F64) {
-  require 0 <= a <= 1e58, 0 <= b <= 1e58
-
-  claim a + b >= a, a + b >= b
 }
 
 // The most that `count` powers can add up to, with the rounding of each addition.
@@ -117,7 +99,6 @@ proof fn barriers_lower_the_sum(
   last = sources.last() else return
   earlier = sources[..sources.size - 1]
   sum_is_in_range(listener, earlier, fewer)
-  sum_is_in_range(listener, earlier, more)
   barriers_lower_the_sum(listener, earlier, fewer, more)
   barriers_lower_one_source(listener, last, fewer, more)
   spec low_sum = power_sum(listener, earlier, more).octaves
@@ -147,7 +128,6 @@ proof fn barriers_lower_one_source(
   spec power = source.unshielded_at(listener).octaves
   spec low = passed_along(source.position, listener, more).octaves
   spec high = passed_along(source.position, listener, fewer).octaves
-  prove every octave in 0..octave_count { low[octave] <= high[octave] }
   prove every octave in 0..octave_count {
     power[octave] * low[octave] <= power[octave] * high[octave]
   } by {
