@@ -1,3 +1,6 @@
+import ./reading { Reader }
+import ./spectrum { Decibels }
+
 fn yard_page(area: Str, contours: Contours) -> Canvas {
   site = scene.parse("area {area}\nsource Pump: 20 45  1  80 80 80 80 80 80 80 80")
   draw(site, View(site.area, 100), contours)
@@ -10,6 +13,34 @@ expect [0.03, 1.0, 1.9, 42.0, 50.0, 999.0].map(round_length) == [0.02, 1, 1, 20,
 test "the legend has each band's color, from quiet to loud" {
   page = yard_page("0 0 100 60", usual)
   for band, color in relief.palette(usual) { expect page.at(76 + 58 * band + 29, 145) == color }
+}
+
+// The last two have too many contours to number them all, and the last has bands a pixel wide.
+test "each number in the legend is under the tick where its level's color begins" {
+  (lowest, highest, step, expected) = each(
+    (40, 80, 5, "40 45 50 55 60 65 70 75 80"),
+    (-7, 12, 6, "-7 -1 5 11"),
+    (55, 55, 5, "55"),
+    (30, 70, 2, "30 34 38 42 46 50 54 58 62 66 70"),
+    (-100, 200, 1, "-100 -64 -28 8 44 80 116 152 188"),
+  )
+  contours = Contours { lowest, highest, step }
+  page = yard_page("0 0 100 60", contours)
+  numbers = Reader(page).numbers(:caption).filter(number => 160 < number.center().y < 180)
+  expect numbers.map(number => number.text).join(" ") == expected
+
+  colors = relief.palette(contours)
+  for number in numbers {
+    tick = number.center().x.round().to_int_clamped(0, page.width)
+    tenths = 10 * number.number()
+    expect page.at(tick, 159) == ink
+    expect page.at(tick - 1, 145) == colors[contours.band(Decibels.units(tenths - 1))]
+
+    // The tick covers all of a band that's a pixel wide.
+    if step > 1 {
+      expect page.at(tick + 1, 145) == colors[contours.band(Decibels.units(tenths))]
+    }
+  }
 }
 
 test "the scale bar is as long as it says" {
