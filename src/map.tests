@@ -1,6 +1,7 @@
 import shading { Rgb }
 import ./spectrum { to_tenths }
 import ./geometry
+import ./reading { Reader }
 
 // At 200 pixels, a pixel is half a meter.
 const yard = """
@@ -50,4 +51,63 @@ test "a contour is numbered on its line, and not where others crowd it" {
 
   steep = Grid.filled_by(41, 41, (x, _) => 54.95 + F32(x - 20))
   expect lone_contour_at(steep, 20, 20, contours) is none
+}
+
+// 80 dB in every octave is 86.987 dB(A), and it falls by 20 log10 of the meters from the pump.
+test "each number on the map is the level of the ground under it" {
+  (lowest, highest, step, expected) =
+    each((40, 80, 5, [50, 55, 60, 65]), (51, 63, 4, [51, 55, 59, 63]), (58, 58, 300, [58]))
+  site = scene.parse("area 0 0 100 60\nsource Pump: 20 30  1  80 80 80 80 80 80 80 80")
+  picture = draw(site, View(site.area, 500), Contours { lowest, highest, step })
+  numbers = Reader(picture).numbers(:small)
+  expect Set.of(numbers.map(number => number.number())) == Set.of(expected)
+
+  for number in numbers {
+    // A pixel is 0.2 m, and a number is moved by up to a pixel to make it crisp.
+    meters = (number.center() * 0.2 - vec2(20.0, 30.0)).length()
+    contour_radius = F64(10).pow((86.987 - (F64(number.number()) - 0.05)) / 20)
+    expect (meters - contour_radius).abs() < 1.5 * 0.2
+  }
+}
+
+// Whether the text is written just once, with its nearer end beside the spot.
+fn Reader.has_beside(self, text: Str, font: reading.Font, spot: Spot) -> Bool {
+  [label] = @find(text, font) else return false
+  gap = (label.center() - spot).abs() - vec2(label.width, font.height) / 2
+  max(gap.x, gap.y) < 13
+}
+
+// Worked by hand: the home is 60.2 m from the pump, so it's 35.6 dB down, and 15 for the fence.
+test "each name is beside its symbol, and an address has its level" {
+  site = scene.parse(yard)
+  reader = Reader(draw(site, View(site.area, 400), contours))
+  expect reader.has_beside("Pump", :name, vec2(80.0, 60.0))
+  expect reader.has_beside("Home: 36.4", :name, vec2(320.0, 80.0))
+  expect reader.has_beside("Fence", :small, vec2(200.0, 120.0))
+  expect reader.has_beside("Bank", :small, vec2(320.0, 200.0))
+}
+
+test "a bent barrier is named once, on the first of its segments that has room" {
+  site = scene.parse(
+    "{yard}\nwall Hedge: -50 0 -40 0  1\nwall Hedge: 10 5 10 25  1\nwall Hedge: 10 25 40 25  1"
+  )
+  reader = Reader(draw(site, View(site.area, 200), contours))
+  expect reader.has_beside("Hedge", :small, vec2(20.0, 90.0))
+}
+
+test "where there's room for one label, a source comes first, then an address, then a barrier" {
+  // The strip is one label high, and everything is at its west end.
+  source = "source Pump: 1 5  1  80 80 80 80 80 80 80 80"
+  hidden_source = "source Pump: -9 5  1  80 80 80 80 80 80 80 80"
+  address = "address Home: 1 5"
+  wall = "wall Fence: 1 4 1 6  0"
+  (lines, expected) = each(
+    ("{wall}\n{address}\n{source}", [1, 0, 0]),
+    ("{wall}\n{address}\n{hidden_source}", [0, 1, 0]),
+    ("{wall}\n{hidden_source}", [0, 0, 1]),
+  )
+  site = scene.parse("area 0 0 100 10\n{lines}")
+  reader = Reader(draw(site, View(site.area, 200), contours))
+  found = [reader.find("Pump", :name), reader.find("Home", :name), reader.find("Fence", :small)]
+  expect found.map(places => places.size) == expected
 }
