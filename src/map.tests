@@ -70,13 +70,6 @@ test "each number on the map is the level of the ground under it" {
   }
 }
 
-// Whether the text is written just once, with its nearer end beside the spot.
-fn Reader.has_beside(self, text: Str, font: reading.Font, spot: Spot) -> Bool {
-  [label] = @find(text, font) else return false
-  gap = (label.center() - spot).abs() - vec2(label.width, font.height) / 2
-  max(gap.x, gap.y) < 13
-}
-
 // Worked by hand: the home is 60.2 m from the pump, so it's 35.6 dB down, and 15 for the fence.
 test "each name is beside its symbol, and an address has its level" {
   site = scene.parse(yard)

@@ -6,6 +6,16 @@ import ./canvas { Canvas, Spot }
 import ./lettering { Lettering }
 import ./symbols
 
+pub fn from_ppm(file: [u8]) -> Canvas {
+  (header, some(bytes)) = file.cut_bytes("\n255\n") else panic("a PPM has a header")
+  [width, height] = header.words().filter_map(word => word.to_int()) else panic("and a size")
+  linear = List.filled_by(256, byte => shading.srgb(u32(byte)).b)
+  Canvas.filled_by(width, height, (x, y) => {
+    at = 3 * (y * width + x)
+    shading.rgb(linear[bytes[at]], linear[bytes[at + 1]], linear[bytes[at + 2]])
+  })
+}
+
 // The sizes of text on the page. `baseline` is how far down a row of pixels the letters stand.
 pub table Font | height: F64 | baseline: F64 {
   title        | 18          | 0
@@ -61,6 +71,13 @@ pub fn Reader.find(self, text: Str, font: Font) -> List<Writing> {
   found
 }
 
+// Whether the text is written just once, with its nearer edge beside the spot.
+pub fn Reader.has_beside(self, text: Str, font: Font, spot: Spot) -> Bool {
+  [label] = @find(text, font) else return false
+  gap = (label.center() - spot).abs() - vec2(label.width, font.height) / 2
+  max(gap.x, gap.y) < 13
+}
+
 // The pixels of the text's strokes and of the white beside them, which are the same on any
 // background. It stops short of where the next character could be.
 fn stencil_of(lettering: Lettering, start: Spot) -> List<Pixel> {
@@ -104,7 +121,7 @@ pub fn Reader.numbers(self, font: Font) -> List<Writing> {
   }
 
   // Any level stroke, such as the top of a 5, looks like a minus sign with no digits.
-  numbers.filter(number => number.text != "-")
+  numbers.filter(number => number.text.to_int() is not none)
 }
 
 fn Writing.is_followed_by(self, next: Writing) -> Bool {
