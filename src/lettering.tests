@@ -33,3 +33,26 @@ test "text stands on its baseline, and is as wide as it measures" {
     expect page.at(x, y) == shading.white
   }
 }
+
+// The tests that read a picture use the same font, so they'd miss two digits that were swapped.
+test "the digits look like digits" {
+  var page = Canvas.filled_by(96, 12, (_, _) => shading.white)
+  Lettering("0123456789-.", 10).draw(edit page, vec2(1.5, 10.5), shading.black)
+  rows = List.filled_by(11, y => {
+    List.filled_by(95, x => if page.at(x + 1, y).g < 0.5 { "#" } else { " " }).join("")
+  })
+
+  expect rows.map(row => row.trim_end()).join("\n") == """
+     #####     ##  #####   #####       ##    ######    ####  #######   ####    #####
+     ## ##   #### ##   ## ##   ##      ##    #        ##          ##  ##  ##  ##   ##
+    ##   ## ## ## #    ##       #     ###   ##       ##           ##  #    #  #    ##
+    #     #    ##      ##       #    ## #   ## #     #           ##   #    #  #     #
+    #     #    ##      ##    ####    ## #   ######  #######      ##   ######  #     #
+    #     #    ##     ##     ####   ##  #   #    ## ###   #      #    ######  ##   ##
+    #     #    ##    ##         ## ##   #         # ##    ##    ##    #    #   ###### #####
+    #     #    ##   ###         ## ########       # ##    ##    ##   ##    ##      ##
+    ##   ##    ##  ###          ##      #         # ##    ##   ##    ##    ##      #
+     ## ##     ## ###     ###  ##       #   ##   ##  ##  ##    ##     ##  ##     ###         #
+     #####     ## #######  ######       #    #####    ####     #      ######   ####         ##
+    """
+}

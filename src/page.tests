@@ -50,6 +50,47 @@ test "the scale bar is as long as it says" {
   expect ticks == [517, 518, 617, 618]
 }
 
+test "the scale's caption is the ground between its ticks, on a map of any extent" {
+  (side, meters, caption) = each(
+    (0.3, 0.2, "0.2 m"),
+    (45.0, 50.0, "50 m"),
+    (1700.0, 2000.0, "2000 m"),
+    (1e8, 1e8, "100000000 m"),
+  )
+  page = yard_page("0 0 {side.without_exponent()} {side.without_exponent()}", usual)
+  ticks = List.filled_by(160, i => 470 + i).filter(x => page.at(x, 240).g < 0.5)
+  [label] = Reader(page).find(caption, :caption) else panic("the scale has one caption")
+  first = ticks.first_where(x => F64(x) > label.start.x + label.width + 2) else panic("a tick")
+  last = ticks.last() else panic("a tick")
+  expect F64(last - first).is_near(meters / side * 100, 1.5)
+  expect Reader(page).numbers(:caption).any(number => number.start == label.start)
+}
+
+test "the page has the scene's title, or else a plain one" {
+  site = scene.parse("title Mill Lane\narea 0 0 9 9\nsource Pump: 2 4  1  80 80 80 80 80 80 80 80")
+  expect Reader(draw(site, View(site.area, 100), usual)).find("Mill Lane", :title).size == 1
+  expect Reader(yard_page("0 0 9 9", usual)).find("Noise contours", :title).size == 1
+}
+
+test "the legend has its unit, and the key names each symbol" {
+  page = yard_page("0 0 100 60", usual)
+  reader = Reader(page)
+  expect reader.has_beside("dB(A)", :caption, vec2(70.0, 147.0))
+
+  // Each symbol's color, and how far its middle is before its name.
+  key = [
+    ("Source", ink, 13),
+    ("Address", shading.srgb(0x174a8b), 13),
+    ("Wall", ink, 22),
+    ("Berm", shading.srgb(0x3f6b35), 22),
+  ]
+  for (name, color, gap) in key {
+    [label] = reader.find(name, :caption) else panic("the key has {name} once")
+    middle = page.at(label.start.x.to_int_clamped(0, page.width) - gap, 204)
+    expect middle.opaque().to_packed() == color.opaque().to_packed()
+  }
+}
+
 test "the page has room for the most bands and the fewest, and for any shape of area" {
   area = each("0 0 0.1 0.1", "0 0 9000 0.1", "-100000000 -100000000 100000000 100000000")
   page = yard_page(area, Contours { lowest: -100, highest: 200, step: each(1, 300) })
