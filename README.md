@@ -26,7 +26,7 @@ column is the source that's loudest there, and its dB(A) by itself.
 | `--size N` | the pixels along the map's longer side, from 100 to 10,000 | 1000 |
 
 It exits with 1 for a mistake in the scene, 2 for a wrong option or a file that can't be read, and 3
-if the map or the table couldn't be written.
+if the map or the table couldn't be written. A closed pipe, as with `| head`, ends it quietly with 141.
 
 ## The scene file
 

@@ -39,8 +39,10 @@ fn draw_map(site: Scene, options: Options) -> List<u8> {
 fn run(options: Options) {
   site = read_scene(options.scene_file)
   map_path = options.map_file.path()
+
+  // The scene has just been read, so a failure here is the map's.
   is_the_scene = io.is_same_file(options.scene_file.path(), map_path) catch e {
-    fail Failure.bad_file("{e}")
+    fail Failure.write_failed("the map wasn't saved: {e}")
   }
 
   if is_the_scene { fail Failure.bad_file("the map would overwrite the scene") }

@@ -1,7 +1,9 @@
 // These tests run the real main on a simulated machine.
 import shading { Rgb }
 import vectors { vec2 }
-import server/scenarios { CommandResult, read_file, read_file_bytes, run_command }
+import server/scenarios {
+  CommandResult, main_host, read_file, read_file_bytes, run_command, start_command, write_file,
+}
 import ./canvas { Canvas, Spot }
 import ./reading { Reader }
 
@@ -69,6 +71,35 @@ test "the map never overwrites the scene" with scenarios {
   with_tool(() => {
     expect run_command("yard ./yard") == refusal(2, "the map would overwrite the scene")
     expect read_file("yard") == yard
+  })
+}
+
+test "a map replaces an older one, unless the scene is refused" with scenarios {
+  with_tool(() => {
+    write_file("map", "last week's")
+    expect run_command("typo map").exit_code == 1
+    expect read_file("map") == "last week's"
+
+    expect run_command("yard map --size 120").exit_code == 0
+    expect saved_picture().height == 212
+  })
+}
+
+test "a map whose path can't be looked at is a map that wasn't saved" with scenarios {
+  with_tool(() => {
+    main_host().edit_disk(disk => { disk.denied = ["locked", "locked/map"] })
+    expect run_command("yard locked/map --size 120")
+      == refusal(3, "the map wasn't saved: \"locked/map\": access is denied")
+  })
+}
+
+test "a closed pipe ends it quietly, with the map saved" with scenarios {
+  with_tool(() => {
+    command = start_command("yard map --size 120")
+    command.close_output()
+    expect command.wait_for_exit(1m) == 141
+    expect command.stderr() == ""
+    expect saved_picture().height == 212
   })
 }
 
