@@ -23,6 +23,15 @@ Options is cli.Cli { scene_file as "SCENE", map_file as "MAP" }
 // The ways that a run can fail. Each one holds the message for the user.
 type Failure = bad_scene(Text) | bad_file(Text) | write_failed(Text)
 
+// Nothing is saved until the system has said that it isn't the scene that was read.
+claim before io.save(path, _, _) {
+  any io.read_text(scene_path, _) returned _ {
+    last io.is_same_file(scene_path, path) returned false
+  }
+}
+
+claim never uses files except [files.read, io.save]
+
 fn read_scene(file: cli.File) -> Scene {
   text = io.read_text(file.path()) catch e { fail Failure.bad_file("{e}") }
   scene.parse(text) catch mistake {
@@ -37,6 +46,13 @@ fn draw_map(site: Scene, options: Options) -> List<u8> {
 }
 
 fn run(options: Options) {
+  // The map is drawn with the contours that were asked for.
+  claim before page.draw(_, _, contours) {
+    contours.lowest == options.lowest
+      and contours.highest == options.highest
+      and contours.step == options.step
+  }
+
   site = read_scene(options.scene_file)
   map_path = options.map_file.path()
 
