@@ -1,4 +1,5 @@
 // Places on the ground, in whole decimeters, and the exact test of whether a barrier is in the way.
+part proofs/geometry
 
 // This is 100,000 km, so any map grid on Earth fits, and `turn` still can't overflow.
 pub const max_coordinate = 1_000_000_000
@@ -49,12 +50,50 @@ pub proof fn crossing_ignores_the_barriers_direction(from: Point, to: Point, a: 
     == crosses(from, to, Segment { start: b, end: a })
 }
 
+// The path and the barrier meet where from + t (to - from) = start + u (end - start). Cramer's rule
+// gives t and u as fractions, and they cross if 0 < t < 1 and 0 <= u <= 1.
+pub proof fn crossing_agrees_with_algebra(from: Point, to: Point, barrier: Segment) {
+  spec path_x = to.x - from.x
+  spec path_y = to.y - from.y
+  spec wall_x = barrier.end.x - barrier.start.x
+  spec wall_y = barrier.end.y - barrier.start.y
+  spec gap_x = barrier.start.x - from.x
+  spec gap_y = barrier.start.y - from.y
+  spec whole = path_x * wall_y - path_y * wall_x
+  spec t = gap_x * wall_y - gap_y * wall_x
+  spec u = gap_x * path_y - gap_y * path_x
+  claim crosses(from, to, barrier)
+    == ((0 < t < whole and 0 <= u <= whole) or (whole < t < 0 and whole <= u <= 0))
+}
+
 // A path that runs straight through the joint of two barriers, from one side of the first to its
 // other side, is stopped.
 pub proof fn joints_do_not_leak(from: Point, to: Point, joint: Point, far_end: Point) {
   require (joint.x - from.x) * (to.y - joint.y) == (joint.y - from.y) * (to.x - joint.x)
-  require from.x < joint.x < to.x or from.y < joint.y < to.y
+  require is_between(from.x, joint.x, to.x) or is_between(from.y, joint.y, to.y)
   require (far_end.x - from.x) * (to.y - from.y) != (far_end.y - from.y) * (to.x - from.x)
 
   claim crosses(from, to, Segment { start: joint, end: far_end })
+}
+
+spec fn is_between(one: Int, middle: Int, other: Int) -> Bool {
+  one < middle < other or other < middle < one
+}
+
+// No path gets from inside a pen of three barriers to outside it without crossing one. The
+// corners go counterclockwise.
+pub proof fn a_pen_does_not_leak(inside: Point, outside: Point, a: Point, b: Point, c: Point) {
+  require turn(a, b, inside) > 0, turn(b, c, inside) > 0, turn(c, a, inside) > 0
+  require turn(a, b, outside) < 0 or turn(b, c, outside) < 0 or turn(c, a, outside) < 0
+
+  claim crosses(inside, outside, Segment { start: a, end: b })
+    or crosses(inside, outside, Segment { start: b, end: c })
+    or crosses(inside, outside, Segment { start: c, end: a })
+
+  spec (in_a, in_b, in_c) = (turn(b, c, inside), turn(c, a, inside), turn(a, b, inside))
+  spec (out_a, out_b, out_c) = (turn(b, c, outside), turn(c, a, outside), turn(a, b, outside))
+  one_side_is_reached_first(in_a, in_b, in_c, out_a, out_b, out_c)
+  corner_side_follows_the_order(inside, outside, a, b, c)
+  corner_side_follows_the_order(inside, outside, b, c, a)
+  corner_side_follows_the_order(inside, outside, c, a, b)
 }

@@ -54,3 +54,35 @@ test "every path and barrier on a small grid agrees with algebra" {
     }
   }
 }
+
+type Near = Int where -6 <= it <= 6
+type Ring = List<(Near, Near)> where 3 <= it.size <= 8
+
+// Counts the sides that a ray to the east passes. It's none for a place that's on a side.
+fn is_enclosed(place: Point, sides: [Segment]) -> Bool? {
+  var is_inside = false
+  for side in sides {
+    (a_x, a_y) = (side.start.x - place.x, side.start.y - place.y)
+    (b_x, b_y) = (side.end.x - place.x, side.end.y - place.y)
+    if a_x * b_y == a_y * b_x and a_x * b_x + a_y * b_y <= 0 { return none }
+    if (a_y > 0) != (b_y > 0) and (a_x * b_y > a_y * b_x) == (b_y > a_y) {
+      is_inside = not is_inside
+    }
+  }
+
+  is_inside
+}
+
+// On so small a grid, many paths go through a corner or along a side.
+test "no path gets out of a closed ring of barriers, whatever its shape" (ring: Ring) {
+  corners = ring.map(((x, y)) => point(x, y))
+  sides = List.filled_by(corners.size, i => {
+    Segment { start: corners[i], end: corners[(i + 1) % corners.size] }
+  })
+
+  places = List.filled_by(225, i => point(i % 15 - 7, i / 15 - 7))
+  outside = places.filter(place => is_enclosed(place, sides) == false)
+  for from in places.filter(place => is_enclosed(place, sides) == true) {
+    for to in outside { expect sides.any(side => crosses(from, to, side)) }
+  }
+}

@@ -1,0 +1,46 @@
+// Why a pen doesn't leak. A path leaves by the side whose line it reaches first, and that side's
+// corners are then on either hand of the path.
+part of geometry
+
+// `in_a` and `out_a` are the turns of the path's ends about the side that faces corner a. The path
+// reaches the side with the least out / in first.
+proof fn one_side_is_reached_first(
+  in_a: Int,
+  in_b: Int,
+  in_c: Int,
+  out_a: Int,
+  out_b: Int,
+  out_c: Int,
+) {
+  require in_a > 0, in_b > 0, in_c > 0
+  require out_a < 0 or out_b < 0 or out_c < 0
+
+  claim (out_a < 0 and out_a * in_b <= out_b * in_a and out_a * in_c <= out_c * in_a)
+    or (out_b < 0 and out_b * in_c <= out_c * in_b and out_b * in_a <= out_a * in_b)
+    or (out_c < 0 and out_c * in_a <= out_a * in_c and out_c * in_b <= out_b * in_c)
+}
+
+// Which hand of the path corner a is on says which of its two sides is reached first.
+proof fn corner_side_follows_the_order(
+  inside: Point,
+  outside: Point,
+  a: Point,
+  b: Point,
+  c: Point,
+) {
+  require turn(a, b, inside) > 0, turn(b, c, inside) > 0, turn(c, a, inside) > 0
+
+  spec order = turn(c, a, inside) * turn(a, b, outside) - turn(a, b, inside) * turn(c, a, outside)
+  claim (turn(inside, outside, a) > 0) == (order > 0)
+  claim (turn(inside, outside, a) < 0) == (order < 0)
+
+  spec whole = turn(a, b, inside) + turn(b, c, inside) + turn(c, a, inside)
+  prove turn(inside, outside, a) * whole == order
+  scaling_keeps_the_sign(turn(inside, outside, a), whole, order)
+}
+
+proof fn scaling_keeps_the_sign(number: Int, factor: Int, product: Int) {
+  require factor > 0, number * factor == product
+
+  claim (number > 0) == (product > 0), (number < 0) == (product < 0)
+}
