@@ -1,5 +1,5 @@
 // The contour levels, and the bands between them that the map is shaded by.
-import ./spectrum { Decibels }
+import ./spectrum { Decibels, to_tenths }
 
 // These are in whole decibels, over the range that a source's levels may have.
 pub type ContourLevel = Int where -100 <= it <= 200
@@ -9,7 +9,12 @@ pub type Step = Int where 1 <= it <= 300
 pub data Contours { lowest: ContourLevel, highest: ContourLevel, step: Step }
   where lowest <= highest
 
-pub fn Contours.count(self) -> Int { (@highest - @lowest) / @step + 1 }
+pub fn Contours.count(self) -> Int {
+  claim result >= 1
+  claim @lowest + (result - 1) * @step <= @highest < @lowest + result * @step
+
+  (@highest - @lowest) / @step + 1
+}
 
 // The level of a contour. Contour i lies between bands i and i + 1.
 pub fn Contours.level(self, index: Int) -> Int { @lowest + index * @step }
@@ -34,6 +39,24 @@ pub proof fn louder_is_never_in_a_lower_band(
   require level <= louder
 
   claim contours.band(level) <= contours.band(louder)
+}
+
+// The legend and the map's numbers rely on this.
+pub proof fn a_contour_is_where_its_band_begins(contours: Contours, index: Int, level: Decibels) {
+  require 0 <= index < contours.count()
+
+  claim contours.level(index) == contours.lowest + index * contours.step
+  claim (contours.band(level) > index) == (level.units >= 10 * contours.level(index))
+}
+
+// The same order holds from before the levels are rounded. No level comes near these limits.
+pub proof fn rounding_never_lowers_the_louder_band(contours: Contours, level: F64, louder: F64) {
+  require -1e6 <= level <= louder <= 1e6
+
+  claim contours.band(to_tenths(level)) <= contours.band(to_tenths(louder))
+
+  spectrum.rounding_keeps_order(level, louder)
+  louder_is_never_in_a_lower_band(contours, to_tenths(level), to_tenths(louder))
 }
 
 test "a level that's on a contour is in the band above it" {

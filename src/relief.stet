@@ -45,6 +45,13 @@ pub data NearestLine { contour: Int, pixels_above: F32 }
 // Dividing by the slope turns decibels from the contour into pixels from it, so that a line is as
 // wide where the level changes quickly as where it changes slowly.
 pub fn nearest_line(levels: Grid, x: Int, y: Int, contours: Contours) -> NearestLine {
+  // A pixel is only ever put on its own band's side of a contour that bounds that band.
+  spec own_band = contours.band(to_tenths(levels.at(x, y)))
+  claim 0 <= result.contour < contours.count()
+  claim result.contour == own_band or result.contour == own_band - 1
+  claim if result.pixels_above > 0 { own_band == result.contour + 1 }
+  claim if result.pixels_above < 0 { own_band == result.contour }
+
   level = levels.at(x, y)
   band = contours.band(to_tenths(level))
   is_above = band == contours.count()

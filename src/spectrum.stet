@@ -72,5 +72,17 @@ pub fn Spectrum.level(self) -> F64 { decibels(@weighted_power()) }
 pub fn decibels(power: F64) -> F64 { 10 * power.log10() }
 
 pub fn to_tenths(level: F64) -> Decibels {
+  claim if level.abs() <= 1e6 { (F64(result.units) - level * 10).abs() <= 0.5000001 }
+
   Decibels.units((level * 10).round().to_int() else panic("a level is finite"))
+}
+
+pub proof fn rounding_keeps_order(level: F64, louder: F64) {
+  require -1e6 <= level <= louder <= 1e6
+
+  claim to_tenths(level) <= to_tenths(louder)
+
+  prove level * 10 <= louder * 10
+
+  round_keeps_order(level * 10, louder * 10)
 }

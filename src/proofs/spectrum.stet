@@ -49,3 +49,9 @@ proof fn sum_keeps_order(low: [F64; octave_count], high: [F64; octave_count]) {
   addition_keeps_order(a + b + c + d + e + f, s + t + u + v + w + x, g, y)
   addition_keeps_order(a + b + c + d + e + f + g, s + t + u + v + w + x + y, h, z)
 }
+
+proof fn round_keeps_order(less: F64, more: F64) {
+  require -2e7 <= less <= more <= 2e7
+
+  claim less.round() <= more.round()
+}
