@@ -143,6 +143,13 @@ pub proof fn together_is_at_most_the_count_times_the_loudest(
   weighted_sum_is_bounded(listener, sources, barriers, loudest)
 }
 
+// So the range of `loudest` above leaves no source out.
+pub proof fn any_source_can_be_the_loudest(listener: Point, source: Source, barriers: [Barrier]) {
+  claim 1e-58 <= source.heard_at(listener, barriers).weighted_power() <= 1e45
+
+  spectrum.weighted_power_is_in_range(source.heard_at(listener, barriers))
+}
+
 // This holds if `more` has all of the barriers in `fewer`, in any order.
 pub proof fn more_barriers_are_never_louder(
   listener: Point,
@@ -164,4 +171,46 @@ pub proof fn more_barriers_are_never_louder(
     power_sum(listener, sources, more),
     power_sum(listener, sources, fewer),
   )
+}
+
+// The last rule would hold if barriers did nothing. Here each one that's in the way takes off at
+// least its own loss.
+pub proof fn a_barrier_in_the_way_takes_its_loss(
+  listener: Point,
+  source: Source,
+  barriers: [Barrier],
+  index: Size,
+  octave: Size,
+) {
+  require index < barriers.size, octave < octave_count
+  require crosses(source.position, listener, barriers[index].line)
+
+  claim source.heard_at(listener, barriers).octaves[octave]
+    <= source.heard_at(listener, []).octaves[octave] * barriers[index].passed.octaves[octave]
+
+  shielding_scales_the_open_air_power(listener, source, barriers, octave)
+  smaller_share_is_quieter(
+    source.heard_at(listener, []).octaves[octave],
+    passed_along(source.position, listener, barriers).octaves[octave],
+    barriers[index].passed.octaves[octave],
+  )
+}
+
+// Nobody is promised more quiet than one of the barriers that are in the way would give.
+pub proof fn only_a_barrier_in_the_way_shields(
+  listener: Point,
+  source: Source,
+  barriers: [Barrier],
+  octave: Size,
+) {
+  require octave < octave_count
+
+  spec heard = source.heard_at(listener, barriers).octaves[octave]
+  spec in_the_open = source.heard_at(listener, []).octaves[octave]
+  claim heard == in_the_open or any barrier in barriers {
+    crosses(source.position, listener, barrier.line)
+      and heard == in_the_open * barrier.passed.octaves[octave]
+  }
+
+  shielding_scales_the_open_air_power(listener, source, barriers, octave)
 }

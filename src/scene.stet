@@ -30,6 +30,11 @@ pub data Scene {
 pub type Soundscape { sources: List<Source>, barriers: List<Barrier> }
 
 pub fn Scene.soundscape(self) -> Soundscape {
+  // Everything counts, even outside the area.
+  claim result.sources.size == @sources.size, result.barriers.size == @barriers.size
+  claim every i, named in @sources { identical(result.sources[i], named.source) }
+  claim every i, named in @barriers { identical(result.barriers[i], named.barrier) }
+
   Soundscape {
     sources: @sources.map(named => named.source),
     barriers: @barriers.map(named => named.barrier),
@@ -37,6 +42,9 @@ pub fn Scene.soundscape(self) -> Soundscape {
 }
 
 pub fn Soundscape.heard_at(self, listener: Point) -> Spectrum {
+  // So what acoustics proves holds for the grid and for the table.
+  claim identical(result, acoustics.heard_at(listener, @sources, @barriers))
+
   acoustics.heard_at(listener, @sources, @barriers)
 }
 

@@ -140,3 +140,28 @@ proof fn smaller_share_is_quieter(power: F64, less: F64, more: F64) {
 
   claim power * less <= power * more
 }
+
+proof fn shielding_scales_the_open_air_power(
+  listener: Point,
+  source: Source,
+  barriers: [Barrier],
+  octave: Size,
+) {
+  require barriers.size <= max_list, octave < octave_count
+
+  spec in_the_open = source.heard_at(listener, []).octaves[octave]
+  spec share = passed_along(source.position, listener, barriers).octaves[octave]
+  claim 0 <= in_the_open <= 2e40
+  claim source.heard_at(listener, barriers).octaves[octave] == in_the_open * share
+
+  spec power = source.unshielded_at(listener).octaves[octave]
+  prove identical(passed_along(source.position, listener, []).octaves[octave], 1.0)
+  prove identical(in_the_open, power * 1.0)
+  the_whole_share_changes_nothing(power)
+}
+
+proof fn the_whole_share_changes_nothing(power: F64) {
+  require 1e-32 <= power <= 2e40
+
+  claim identical(power * 1.0, power)
+}

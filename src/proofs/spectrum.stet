@@ -22,6 +22,12 @@ pub proof fn weighted_powers_add(a: Spectrum, b: Spectrum) {
   claim a.weighted_power() >= 0, b.weighted_power() >= 0
 }
 
+pub proof fn weighted_power_is_in_range(sound: Spectrum) {
+  require sound.is_within(1e-54, 1e41)
+
+  claim 1e-58 <= sound.weighted_power() <= 1e45
+}
+
 pub proof fn addition_keeps_order(a: F64, larger_a: F64, b: F64, larger_b: F64) {
   require 0 <= a <= larger_a <= 2e59, 0 <= b <= larger_b <= 2e59
 
