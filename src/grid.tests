@@ -51,3 +51,66 @@ test "any area has a finite level at every pixel" (area: Area) {
   expect max(pixels.width, pixels.height) == 100
   expect pixels.levels.all(level => level.is_finite())
 }
+
+test "a cell is half a pixel wide, rounded up to whole decimeters" {
+  (meters, cell_size) = each((1, 1), (20, 1), (21, 2), (300, 15), (301, 16))
+  site = scene.parse(yard.replace("1000 2000 1040 2020", "0 0 1 {meters}"))
+  expect View(site.area, 100).cell_size == cell_size
+}
+
+// The proofs are about the power at a point. These try the same rules on the map's pixels, after
+// the conversion to decibels and the smoothing. Places are in meters, in and around a 20 by 4 area.
+type Meters = Int where -4 <= it <= 24
+type Loudness = Int where -100 <= it <= 200
+type Loss = Int where 0 <= it <= 200
+data SourceEntry { x: Meters, y: Meters, level: Loudness }
+
+data WallEntry { x: Meters, y: Meters, to_x: Meters, to_y: Meters, loss: Loss }
+  where x != to_x or y != to_y
+
+type SourceEntries = List<SourceEntry> where 1 <= it.size <= 3
+type WallEntries = List<WallEntry> where it.size <= 3
+
+fn pixels_of(sources: [SourceEntry], walls: [WallEntry]) -> List<F32> {
+  var text = "area 0 0 20 4\n"
+  for source in sources {
+    text.add("source S: {source.x} {source.y} 1 {"{source.level} ".repeat(8)}\n")
+  }
+
+  for wall in walls {
+    text.add("wall W: {wall.x} {wall.y} {wall.to_x} {wall.to_y} {wall.loss}\n")
+  }
+
+  site = scene.parse(text)
+  view = View(site.area, 100)
+  view.pixel_levels(view.cell_levels(site.soundscape())).levels
+}
+
+test "adding a barrier makes no pixel louder" (
+  sources: SourceEntries,
+  walls: WallEntries,
+  added: WallEntry,
+) {
+  before = pixels_of(sources, walls)
+  for i, after in pixels_of(sources, [added] + walls) { expect after <= before[i] }
+}
+
+test "no pixel is quieter than it would be with any one source alone" (
+  sources: SourceEntries,
+  walls: WallEntries,
+) {
+  together = pixels_of(sources, walls)
+  for source in sources {
+    for i, alone in pixels_of([source], walls) { expect alone <= together[i] }
+  }
+}
+
+test "a second source that's just like the first makes every pixel 3 dB louder" (
+  source: SourceEntry,
+  walls: WallEntries,
+) {
+  alone = pixels_of([source], walls)
+  for i, both in pixels_of([source, source], walls) {
+    expect F64(both - alone[i]).is_near(3.0103, 0.001)
+  }
+}

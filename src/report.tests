@@ -1,0 +1,37 @@
+import ./scene
+
+// The first address's row, with single spaces.
+fn first_row(text: Str) -> Text {
+  address_table(scene.parse(text)).lines()[1].words().list().join(" ")
+}
+
+// Worked by hand: 100 m is 20 dB down, and the barrier takes off 1 to 8 dB more.
+test "walls and berms shield alike, and what's outside the area still counts" {
+  kind = each("wall", "berm")
+  area = each("-10 -10 110 10", "500 500 600 600")
+  row = first_row("""
+    area {area}
+    source Pump: 0 0  10  90 87 84 81 78 75 72 69
+    {kind} Bank: 50 -5 50 5  1 2 3 4 5 6 7 8
+    address Home: 100 0
+    """)
+  expect row == "Home 59.4 69.0 65.0 61.0 57.0 53.0 49.0 45.0 41.0 Pump (59.4)"
+}
+
+test "the loudest source is the one that sounds loudest at the address" {
+  // The first has the most power but is a rumble, and the second is nearest but is behind a wall.
+  row = first_row("""
+    area 0 0 9 9
+    source Rumble: 10 0  10  90 0 0 0 0 0 0 0
+    source Hidden: -2 0  10  80 80 80 80 80 80 80 80
+    source Whine:  0 10  10  0 0 0 0 70 0 0 0
+    wall Fence: -1 -1 -1 1  40
+    address Home: 0 0
+    """)
+  expect row.ends_with(" Whine (70.0)")
+}
+
+test "names are as they were written" {
+  row = first_row("area 0 0 9 9\nsource Café: 0 0  1  0 0 0 0 0 0 0 0\naddress 東町 4: 1 0")
+  expect row == "東町 4 7.0 0.0 0.0 0.0 0.0 0.0 0.0 0.0 0.0 Café (7.0)"
+}
