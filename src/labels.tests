@@ -17,7 +17,7 @@ test "a label goes to the right of its symbol, unless the edge or a barrier is t
 
 test "a symbol that's off the map has no label" { expect side_chosen(vec2(-2.0, 50.0), []) is none }
 
-test "however crowded the map is, no label covers another or leaves the map" (
+test "however crowded the map is, no label covers another or a symbol, or leaves the map" (
   places: List<(u8, u8)>,
 ) {
   markers = places.map(((x, y)) => vec2(F64(x), F64(y) / 2))
@@ -26,6 +26,11 @@ test "however crowded the map is, no label covers another or leaves the map" (
 
   for i, label in labels.placed {
     expect name.width() / 2 < label.center.x < 200 - name.width() / 2 and 5 < label.center.y < 95
+    for marker in markers {
+      apart = (label.center - marker).abs() - symbols.marker_radius
+      expect apart.x > name.width() / 2 or apart.y > name.height / 2
+    }
+
     for earlier in labels.placed[..i] {
       apart = (label.center - earlier.center).abs()
       expect apart.x > name.width() or apart.y > name.height

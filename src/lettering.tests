@@ -5,6 +5,8 @@ test "every letter and digit has a glyph of its own" {
   for glyph in drawn { expect drawn.count(other => other == glyph) == 1 }
 }
 
+expect font.size == glyphs.outlines.size  // No character has two outlines.
+
 test "every glyph stays inside the bounds that are painted for it" {
   for _, glyph in font {
     for line in glyph.lines {

@@ -104,3 +104,25 @@ test "where there's room for one label, a source comes first, then an address, t
   found = [reader.find("Pump", :name), reader.find("Home", :name), reader.find("Fence", :small)]
   expect found.map(places => places.size) == expected
 }
+
+test "a label goes left of its symbol, and not over a symbol or a barrier on its right" {
+  // The strip is one label high, so the source with the long name has no label.
+  levels = "1  80 80 80 80 80 80 80 80"
+  (lines, name) = each(
+    ("source Pump: 50 5 {levels}\naddress Home: 62 5", "Pump"),
+    ("source Pump: 50 5 {levels}\nwall Fence: 62 0 62 10  5", "Pump"),
+    ("source {"W".repeat(20)}: 62 5 {levels}\naddress Home: 50 5", "Home"),
+  )
+  site = scene.parse("area 0 0 100 10\n{lines}")
+  labels = Reader(draw(site, View(site.area, 200), contours)).find(name, :name)
+  expect labels.map(label => label.center().x < 100) == [true]
+}
+
+test "a contour's number never takes an address's room" {
+  // The 55 contour runs down the strip just east of the home, where both would like to be.
+  site = scene.parse(
+    "area 0 0 100 14\nsource Pump: 20 7  1  80 80 80 80 80 80 80 80\naddress Home: 52 7"
+  )
+  reader = Reader(draw(site, View(site.area, 500), contours))
+  expect reader.find("Home: 56.9", :name).map(label => label.start.x.floor()) == [271]
+}

@@ -72,6 +72,21 @@ test "the page has the scene's title, or else a plain one" {
   expect Reader(yard_page("0 0 9 9", usual)).find("Noise contours", :title).size == 1
 }
 
+test "a long title stays inside the margins" {
+  title = "WM".repeat(60)
+  site = scene.parse("title {title}\narea 0 0 9 9\nsource Pump: 2 4  1  80 80 80 80 80 80 80 80")
+  page = draw(site, View(site.area, 100), usual)
+  inked = List.filled_by(page.width, x => x).filter(x => page.at(x, 39) != white)
+  expect (inked.first(), inked.last()) == (24, 664)  // The last stroke is centered on the margin.
+}
+
+test "the north arrow points up" {
+  page = yard_page("0 0 100 60", usual)
+  ink_in_row =
+    [200, 210].map(y => List.filled_by(14, i => 639 + i).count(x => page.at(x, y).g < 0.5))
+  expect ink_in_row == [6, 2]
+}
+
 test "the legend has its unit, and the key names each symbol" {
   page = yard_page("0 0 100 60", usual)
   reader = Reader(page)

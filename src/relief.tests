@@ -35,6 +35,18 @@ test "a line fades out smoothly, and is as wide on any slope" {
   }
 }
 
+test "as a contour moves across a pixel, its color changes with no jump" {
+  // One contour has the palest band on one side and the darkest on the other.
+  lone = Contours { lowest: 55, highest: 55, step: 5 }
+  across = List.filled_by(81, i => {
+    levels = Grid.filled_by(3, 1, (x, _) => 54.95 + F32(i - 40) / 20 + F32(x - 1))
+    brightness(draw(levels, lone).at(1, 0))
+  })
+
+  expect across[0] > 0.9 and across[80] < 0.1
+  for i in 0..80 { expect (across[i] - across[i + 1]).abs() < 0.05 }
+}
+
 test "a cliff that stops just short of a contour draws no line" {
   cliff = Grid.filled_by(4, 1, (x, _) => if x < 2 { 51 } else { 54.8 })
   expect draw(cliff, contours).at(each(0..4), 0).opaque().to_packed()

@@ -42,6 +42,7 @@ test "each mistake is reported with its line" {
     ("address A: 1 NaN", :bad_number),
     ("address A: 1 2 3", :address_numbers),
     ("address A: 1 100000000.1", :far_position),
+    ("address A: -100000000.1 1", :far_position),
     ("area 0 0 1", :area_numbers),
     ("area 0 5 1 5", :empty_area),
     ("area 2 0 1 5", :empty_area),
