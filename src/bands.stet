@@ -56,7 +56,6 @@ pub proof fn rounding_never_lowers_the_louder_band(contours: Contours, level: F6
   claim contours.band(to_tenths(level)) <= contours.band(to_tenths(louder))
 
   spectrum.rounding_keeps_order(level, louder)
-  louder_is_never_in_a_lower_band(contours, to_tenths(level), to_tenths(louder))
 }
 
 test "a level that's on a contour is in the band above it" {

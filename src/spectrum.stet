@@ -82,7 +82,5 @@ pub proof fn rounding_keeps_order(level: F64, louder: F64) {
 
   claim to_tenths(level) <= to_tenths(louder)
 
-  prove level * 10 <= louder * 10
-
   round_keeps_order(level * 10, louder * 10)
 }

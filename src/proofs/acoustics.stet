@@ -155,7 +155,6 @@ proof fn shielding_scales_the_open_air_power(
   claim source.heard_at(listener, barriers).octaves[octave] == in_the_open * share
 
   spec power = source.unshielded_at(listener).octaves[octave]
-  prove identical(passed_along(source.position, listener, []).octaves[octave], 1.0)
   prove identical(in_the_open, power * 1.0)
   the_whole_share_changes_nothing(power)
 }

@@ -35,6 +35,8 @@ proof fn corner_side_follows_the_order(
   claim (turn(inside, outside, a) < 0) == (order < 0)
 
   spec whole = turn(a, b, inside) + turn(b, c, inside) + turn(c, a, inside)
+
+  // This identity is the reason. `whole` is twice the pen's area, so it's positive.
   prove turn(inside, outside, a) * whole == order
   scaling_keeps_the_sign(turn(inside, outside, a), whole, order)
 }
