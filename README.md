@@ -26,7 +26,8 @@ column is the source that's loudest there, and its dB(A) by itself.
 | `--size N` | the pixels along the map's longer side, from 100 to 10,000 | 1000 |
 
 It exits with 1 for a mistake in the scene, 2 for a wrong option or a file that can't be read, and 3
-if the map or the table couldn't be written. A closed pipe, as with `| head`, ends it quietly with 141.
+if the map or the table couldn't be written. A closed pipe, as with `| head`, ends it quietly with
+141.
 
 ## The scene file
 
@@ -55,20 +56,45 @@ is flat, and there are no reflections, no absorption by air or ground, and no be
 barrier's ends.
 
 ## What's proved, and what's tested
-These are proved for the A-weighted sound power at any point, rounding included:
-- Sources together are never quieter than any one of them.
-- Up to a million sources together have at most their number times the loudest one's power, which is
-  10 log10 of their number in decibels. Rounding may add less than 0.000001 dB.
-- Adding barriers never raises it, nor the power in any octave.
+**Sound.** These are proved for the sound power at any point, from all of a scene's sources and
+barriers, rounding included:
+- Sources together have no less A-weighted power than any one of them.
+- Up to a million sources together have at most their number times the loudest one's A-weighted
+  power, which is 10 log10 of their number in decibels. Rounding may add less than 0.000001 dB.
+- Adding barriers never raises the A-weighted power, nor the power in any octave.
+- In each octave, a source loses just what the most effective barrier in its way takes off, and
+  nothing if none is in its way.
 
-Turning a power into decibels is only tested, and so are those three rules in decibels.
+Those proofs begin and end with powers. Turning the scene's decibels into powers, and powers back
+into decibels, is only tested. So are the falloff with distance and the A-weighting's figures, against
+a calculation in decibels. The first three rules are tested in decibels too, and the first and third
+on the map's pixels. That each source's power and each barrier's share are in the range that the
+proofs need is checked at run time, as the scene is read.
 
-These are proved too:
+**Barriers.** These are proved:
+- A path crosses a barrier exactly when algebra says that they meet, between the path's ends and
+  anywhere on the barrier, and they aren't parallel.
 - A path crosses a barrier, or doesn't, whichever end of either comes first.
 - A path that cuts through a barrier's very end crosses it, so nothing slips through a joint.
-- A level's band lies between the right two contours, and never falls as the level rises.
+- No path gets from inside a triangle of barriers to outside it without crossing one. Rings of other
+  shapes are only tested.
 
-The rest is only tested: that the crossing test agrees with algebra, the falloff, losses and
-A-weighting against a calculation in decibels, reading the scene, the table, the grid, and the
-picture. The map smooths the cells' levels over a few pixels, so right at a wall or the edge of its
-shadow, go by the table.
+**Bands.** These are proved:
+- The contours are at `--lowest` and at every `--step` above it that isn't past `--highest`, and
+  those are the contours that the drawing code is given.
+- A level's band lies between the right two contours, and never falls as the level rises, whether
+  that's before or after it's rounded to the nearest tenth.
+- The contour that a pixel is shaded by is one that bounds its band, and the pixel is never put on
+  the wrong side of it. The colors themselves are only tested.
+
+**Files.** It's proved that the map is only saved after the system has said that its path isn't the
+scene's file. Another program could still move a file between the two.
+
+**The rest is only tested:** reading the scene and the options, the table, the grid, and everything
+that's drawn. The tests read the picture back from its pixels. They look up each pixel's color in the
+legend, and compare that, the contours' numbers and the addresses' labels with a calculation on
+paper. They read with the program's own font, and check the shapes of its digits, but not of its
+letters.
+
+The map smooths the cells' levels over a few pixels, or over a few decimeters if that's more. So right
+at a source, a wall or the edge of its shadow, go by the table.
