@@ -72,3 +72,12 @@ test "a damaged file is read or refused, and never panics" (position: u16, inser
   at = Int(position) % sample.size
   _ = parse("{sample[..at]}{inserted}{sample[at + 1..]}") catch _ { return }
 }
+
+test "a note after a line's numbers never takes their place" {
+  line = each(
+    "wall Fence: 20 -9 20 9  5  # last year: 20 -9 20 9  25",
+    "address Home: 52 84  # was: 5 8",
+    "source Pump: 0 0 1  1 2 3 4 5 6 7 8  source Fan: 9 9 1  1 2 3 4 5 6 7 8",
+  )
+  expect parse("{sample}\n{line}") fails Mistake { line_number: 9, .. }
+}
