@@ -81,3 +81,34 @@ test "a note after a line's numbers never takes their place" {
   )
   expect parse("{sample}\n{line}") fails Mistake { line_number: 9, .. }
 }
+
+const entries = [
+  "source Pump: 1 2  3  80 80 80 80 80 80 80 80",
+  "source Bar: patio: -1.5 +2  3  1 2 3 4 5 6 7 -8.5",
+  "wall Fence: 0 0 5 5  10",
+  "berm Bank 2:0 0 5 5  1 2 3 4 5 6 7 8",
+  "address Home: 52 84",
+  "address Flat 2: rear: -.5 .5",
+]
+
+// The second entry stands for a note that looks like one, or a line that was joined to the first.
+test "nothing that follows an entry on its line changes what was entered" (note: Text) {
+  gap = each("", " ", "\t", "#", "  # ", ", ", "; ", " (", "-- ")
+  aside = note.char_list().filter(c => not c.is_space()).map(c => "{c}").join("")
+  for entry in entries {
+    alone = parse("{sample}\n{entry}")
+    for second in entries {
+      for tail in ["{gap}{second}", "{gap}was {aside} {second}"] {
+        read = parse("{sample}\n{entry}{tail}") catch _ { continue }
+        expect read == alone
+      }
+    }
+  }
+}
+
+test "a name may have colons and numbers of its own" {
+  name = each("Flat 2: 10 5th Avenue", "Bar, 23:00, 5 Jan", "Unit #3: 12 Elm St", "22:00 - 02:00")
+  site = parse("{sample}\naddress {name}: 1 2\nsource {name}: 1 2  3  1 2 3 4 5 6 7 8")
+  expect site.addresses[1] == Address { name, position: point(10, 20) }
+  expect site.sources[1].name == name
+}
