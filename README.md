@@ -47,7 +47,7 @@ if the map or the table couldn't be written. A closed pipe, as with `| head`, en
 | `address NAME:` | x and y |
 
 Lengths are in meters, with x to the east and y to the north. Every number has at most one decimal
-place. A scene needs one area and at least one source.
+place. A scene needs one area and at least one source. Each entry or comment needs a line of its own.
 
 ## The model
 Sound falls off by 6 dB for each doubling of the distance. If the straight path crosses barriers,

@@ -56,6 +56,7 @@ pub fn Soundscape.each_level_at(self, listener: Point) -> List<F64> {
 pub table Problem   | message: Str {
   unknown_keyword   | "a line begins with title, area, source, wall, berm or address"
   no_name           | "expected a name, a colon and then the numbers"
+  numbers_twice     | "two colons are followed by numbers: give each entry or comment its own line"
   bad_number        | "expected a number with at most one decimal place"
   area_numbers      | "an area has 4 numbers: west, south, east and north"
   source_numbers    | "a source has 11 numbers: x, y, the reference distance and 8 levels"
@@ -78,6 +79,9 @@ pub data Mistake { line_number: Int?, problem: Problem }
 
 // Meters and decibels are both written to a tenth, so a length's `units` are its decimeters.
 type Number = Decimal(1)
+
+const number_marks = ascii_set("+-.")
+const ordinal_endings: List<Text> = ["st", "nd", "rd", "th"]
 
 // What has been read so far.
 type Draft {
@@ -132,7 +136,7 @@ fn parse_area(text: Str) -> Area {
 }
 
 fn parse_source(text: Str) -> NamedSource {
-  (name, numbers) = parse_named(text)
+  (name, numbers) = parse_named(text, fewest_numbers: 3 + octave_count)
   if numbers.size != 3 + octave_count { fail Problem.source_numbers }
 
   position = to_point(numbers[0], numbers[1])
@@ -146,7 +150,7 @@ fn parse_source(text: Str) -> NamedSource {
 }
 
 fn parse_barrier(kind: BarrierKind, text: Str) -> NamedBarrier {
-  (name, numbers) = parse_named(text)
+  (name, numbers) = parse_named(text, fewest_numbers: 5)
   has_one_loss = numbers.size == 5
   if not has_one_loss and numbers.size != 4 + octave_count { fail Problem.barrier_numbers }
 
@@ -163,16 +167,30 @@ fn parse_barrier(kind: BarrierKind, text: Str) -> NamedBarrier {
 }
 
 fn parse_address(text: Str) -> Address {
-  (name, [x, y]) = parse_named(text) else fail Problem.address_numbers
+  (name, [x, y]) = parse_named(text, fewest_numbers: 2) else fail Problem.address_numbers
   Address { name, position: to_point(x, y) }
 }
 
-// Reads "NAME: NUMBERS". The name may have colons of its own.
-fn parse_named(text: Str) -> (Text, List<Number>) {
+// Reads "NAME: NUMBERS". The name may have colons of its own, unless the entry could have ended
+// after one of them. Then the rest is a note or another entry, whose numbers mustn't be used.
+fn parse_named(text: Str, fewest_numbers: Int) -> (Text, List<Number>) {
   (before, some(after)) = text.cut_last(':') else fail Problem.no_name
   name = unicode.trim(before)
   if name.is_empty() { fail Problem.no_name }
+  if name.split(':').list()[1..].any(part => count_leading_numbers(part) >= fewest_numbers) {
+    fail Problem.numbers_twice
+  }
+
   (name, parse_numbers(after))
+}
+
+// The last number may run straight into other text, as in "84#", though "5th" is a word.
+fn count_leading_numbers(text: Str) -> Int {
+  words = unicode.words(text)
+  count = words.find_where(word => Number.read(word) is none) else return words.size
+  (digits, rest) =
+    unicode.split_prefix_where(words[count].trim_chars(number_marks), c => c.is_digit())
+  if digits.is_empty() or ordinal_endings.has(rest.lower_ascii()) { count } else { count + 1 }
 }
 
 fn parse_numbers(text: Str) -> List<Number> {

@@ -79,7 +79,7 @@ test "a note after a line's numbers never takes their place" {
     "address Home: 52 84  # was: 5 8",
     "source Pump: 0 0 1  1 2 3 4 5 6 7 8  source Fan: 9 9 1  1 2 3 4 5 6 7 8",
   )
-  expect parse("{sample}\n{line}") fails Mistake { line_number: 9, .. }
+  expect parse("{sample}\n{line}") fails Mistake { line_number: 9, problem: :numbers_twice }
 }
 
 const entries = [
@@ -99,8 +99,8 @@ test "nothing that follows an entry on its line changes what was entered" (note:
     alone = parse("{sample}\n{entry}")
     for second in entries {
       for tail in ["{gap}{second}", "{gap}was {aside} {second}"] {
-        read = parse("{sample}\n{entry}{tail}") catch _ { continue }
-        expect read == alone
+        read: Scene? = parse("{sample}\n{entry}{tail}") catch _ { none }
+        expect read is none or read == alone
       }
     }
   }
