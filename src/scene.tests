@@ -112,3 +112,9 @@ test "a name may have colons and numbers of its own" {
   expect site.addresses[1] == Address { name, position: point(10, 20) }
   expect site.sources[1].name == name
 }
+
+test "a source isn't lost in the comment above it, when their line break came from elsewhere" {
+  line_break = each("\r", "\u{2028}")
+  site = parse("{sample}\n# The generator{line_break}source Generator: 0 0  1  1 2 3 4 5 6 7 8")
+  expect site.sources.map(named => named.name) == ["Bar: patio", "Generator"]
+}
