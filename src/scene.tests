@@ -118,3 +118,22 @@ test "a source isn't lost in the comment above it, when their line break came fr
   site = parse("{sample}\n# The generator{line_break}source Generator: 0 0  1  1 2 3 4 5 6 7 8")
   expect site.sources.map(named => named.name) == ["Bar: patio", "Generator"]
 }
+
+// These are the breaks that Unicode's line breaking algorithm calls mandatory.
+table Ending          | text: Str {
+  line_feed           | "\n"
+  windows             | "\r\n"
+  carriage_return     | "\r"
+  vertical_tab        | "\u{b}"
+  form_feed           | "\u{c}"
+  next_line           | "\u{85}"
+  line_separator      | "\u{2028}"
+  paragraph_separator | "\u{2029}"
+}
+
+test "whatever ends each line, a scene reads the same" (endings: [Ending; 8]) {
+  // The space keeps a CR and the blank line's LF from making one break.
+  text = List.filled_by(8, i => " {sample.lines()[i]}{endings[i].text}").join("")
+  expect parse(text) == parse(sample)
+  expect parse("{text}tree") fails Mistake { line_number: 9, problem: :unknown_keyword }
+}
