@@ -27,6 +27,7 @@
 - If two sources are equally loud at an address, the table names the first.
 - A source's levels are from -100 to 200 dB, a loss is from 0 to 200 dB, and a position is within
   100,000 km of the origin on each axis. A barrier's ends have to differ.
+- A line of the scene may end with any of Unicode's line breaks, such as a lone CR.
 - A name may have colons, but the line is refused if one of them is followed by a whole entry's
   worth of numbers, as in `address Home: 52 84  # was: 5 8`.
 - A cell is half a pixel wide, rounded up to whole decimeters.

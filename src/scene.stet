@@ -94,7 +94,8 @@ type Draft {
 
 pub fn parse(text: Str) -> Scene {
   var draft = Draft {}
-  for index, line in text.trim_prefix("\u{feff}").lines() {
+  with_single_breaks = text.trim_prefix("\u{feff}").replace("\r\n", "\n")
+  for index, line in unicode.split_where(with_single_breaks, is_line_break) {
     draft.add_line(unicode.trim(line)) catch problem {
       fail Mistake { line_number: index + 1, problem }
     }
@@ -105,6 +106,9 @@ pub fn parse(text: Str) -> Scene {
   if sources.is_empty() { fail Mistake { line_number: none, problem: :no_source } }
   Scene { title, area, sources, barriers, addresses }
 }
+
+// Pasted text may have any of these, and an entry mustn't be lost in the comment that's above it.
+fn is_line_break(c: Char) -> Bool { c is '\n'..='\r' | '\u{85}' | '\u{2028}' | '\u{2029}' }
 
 fn Draft.add_line(edit self, line: Str) {
   if line.is_empty() or line.starts_with("#") { return }
