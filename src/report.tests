@@ -35,3 +35,14 @@ test "names are as they were written" {
   row = first_row("area 0 0 9 9\nsource Café: 0 0  1  0 0 0 0 0 0 0 0\naddress 東町 4: 1 0")
   expect row == "東町 4 7.0 0.0 0.0 0.0 0.0 0.0 0.0 0.0 0.0 Café (7.0)"
 }
+
+test "of two sources that are equally loud, the first is named, even if it's behind a wall" {
+  row = first_row("""
+    area 0 0 9 9
+    source First:    0 0  10  87 87 87 87 87 87 87 87
+    source Second: 100 0  10  84 84 84 84 84 84 84 84
+    wall Fence: 20 -5 20 5  3
+    address Home: 50 0
+    """)
+  expect row.ends_with(" First (77.0)")
+}
