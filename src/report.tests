@@ -46,3 +46,25 @@ test "of two sources that are equally loud, the first is named, even if it's beh
     """)
   expect row.ends_with(" First (77.0)")
 }
+
+type Loudness = Int where 0 <= it <= 120
+type Loss = Int where 0 <= it <= 50
+type Meters = Int where 2 <= it <= 500
+
+// A source is measured right at the home, or from a tenth as far, and a wall takes off the rest.
+test "however a tie comes about, the first is named, unless the second is 0.1 dB louder" (
+  level: Loudness,
+  loss: Loss,
+  west: Meters,
+  east: Meters,
+) {
+  (reference, falloff) = each((F64(east), 0), (F64(east) / 10, 20))
+  shielded = "{east} 0  {reference}  {"{level + loss + falloff} ".repeat(8)}"
+  in_the_open = "-{west} 0  {west}  {"{level} ".repeat(8)}"
+  (first, second) = each((shielded, in_the_open), (in_the_open, shielded))
+  rest = "area 0 0 9 9\nwall Fence: 1 -1 1 1  {loss}\naddress Home: 0 0"
+  expect first_row("source A: {first}\nsource B: {second}\n{rest}").contains(" A (")
+
+  louder = "-{west} 0  {west}  {"{level}.1 ".repeat(8)}"
+  expect first_row("source A: {first}\nsource B: {louder}\n{rest}").contains(" B (")
+}
