@@ -4,6 +4,9 @@ import ./geometry { Point }
 import ./scene { Address, Scene, Soundscape }
 import ./spectrum { decibels, octave_names, to_tenths }
 
+// In decibels. Levels that are equal on paper may differ by this much after rounding.
+const tie = 1e-9
+
 // Each row has the overall level, the unweighted level in each octave, and the source that's
 // loudest there by itself.
 pub fn address_table(scene: Scene) -> Text {
@@ -30,6 +33,7 @@ fn row(scene: Scene, soundscape: Soundscape, address: Address) -> List<Text> {
 
 fn loudest_source(scene: Scene, soundscape: Soundscape, listener: Point) -> Text {
   levels = soundscape.each_level_at(listener)
-  loudest = levels.find_max_by(level => level) else panic("a scene has a source")
+  highest = levels.max() else panic("a scene has a source")
+  loudest = levels.find_where(level => level >= highest - tie) else panic("one is the highest")
   "{scene.sources[loudest].name} ({to_tenths(levels[loudest])})"
 }
