@@ -68,3 +68,10 @@ test "however a tie comes about, the first is named, unless the second is 0.1 dB
   louder = "-{west} 0  {west}  {"{level}.1 ".repeat(8)}"
   expect first_row("source A: {first}\nsource B: {louder}\n{rest}").contains(" B (")
 }
+
+test "a name from two cells of a spreadsheet has a space between them" {
+  row = first_row(
+    "area 0 0 9 9\nsource Bar\t2: 0 0  1  0 0 0 0 0 0 0 0\naddress\t12\tElm St:\t1\t0"
+  )
+  expect row == "12 Elm St 7.0 0.0 0.0 0.0 0.0 0.0 0.0 0.0 0.0 Bar 2 (7.0)"
+}
