@@ -34,5 +34,5 @@
 - The map's labels go to sources first, and then to addresses, barriers and contours. One that has no
   room is left out. Text is the same size on any map, so a greater `--size` makes room for more.
 - Names on the map lose their accents, and a character that the font lacks is a box. The table has
-  them as they were written.
+  them as they were written, but with a space for a tab, and U+FFFD for any other control character.
 - The map replaces a file of the same name, unless that's the scene.

@@ -185,7 +185,7 @@ fn parse_named(text: Str, fewest_numbers: Int) -> (Text, List<Number>) {
     fail Problem.numbers_twice
   }
 
-  (name, parse_numbers(after))
+  (name.replace("\t", " "), parse_numbers(after))
 }
 
 // The last number may run straight into other text, as in "84#", though "5th" is a word.
