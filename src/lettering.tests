@@ -58,3 +58,7 @@ test "the digits look like digits" {
      #####     ## #######  ######       #    #####    ####     #      ######   ####         ##
     """
 }
+
+test "a fraction doesn't run into the house number before it" {
+  expect Lettering("12½", 10).glyphs == Lettering("12", 10).glyphs + [missing]
+}
