@@ -62,3 +62,17 @@ test "the digits look like digits" {
 test "a fraction doesn't run into the house number before it" {
   expect Lettering("12½", 10).glyphs == Lettering("12", 10).glyphs + [missing]
 }
+
+test "any character is spelled out or is one box, and only a digit is drawn with digits" {
+  digits = Lettering("0123456789", 10).glyphs
+  for code in 0..0x20000 {
+    character = Char.of(u32(code)) else continue
+    drawn = Lettering("{character}", 10).glyphs
+    expect drawn == [missing] or not drawn.has(missing)
+    expect unicode.is_digit(character) or not drawn.any(glyph => digits.has(glyph))
+  }
+}
+
+test "a ligature, a wide digit or a separate accent is drawn as plain text" {
+  expect Lettering("ﬁrst ４ Cafe\u{301}…", 10) == Lettering("first 4 Cafe...", 10)
+}
