@@ -58,15 +58,21 @@ fn join(from: Spot, bend: Spot?, to: Spot) -> List<Line> {
 // Text that's ready to draw. `height` is that of a capital, in pixels.
 pub type Lettering { glyphs: List<Glyph>, pub readonly height: F64 }
 
-// A letter with an accent is drawn without it.
 pub fn Lettering.new(text: Str, height: F64) -> Lettering {
-  letters =
-    unicode.nfkd(text).char_list().filter(c => not unicode.category(c).label.starts_with("M"))
-  Lettering {
-    glyphs: letters.map(c => if c.is_space() { space } else { font.get(c) else missing }),
-    height,
-  }
+  Lettering { glyphs: text.char_list().flat_map(spell), height }
 }
+
+// A character is drawn as its plain parts, with no accents. But the digits of a ½ or a ² would
+// join the number before it, so those are boxes.
+fn spell(character: Char) -> List<Glyph> {
+  parts = unicode.nfkd("{character}").char_list().filter(c => not is_accent(c))
+  if parts.any(c => c.is_digit()) and not unicode.is_digit(character) { return [missing] }
+
+  drawn = parts.map(c => if c.is_space() { space } else { font.get(c) else missing })
+  if drawn.has(missing) { [missing] } else { drawn }
+}
+
+fn is_accent(c: Char) -> Bool { unicode.category(c).label.starts_with("M") }
 
 fn Lettering.scale(self) -> F64 { @height / capital_height }
 
