@@ -126,3 +126,14 @@ test "a contour's number never takes an address's room" {
   reader = Reader(draw(site, View(site.area, 500), contours))
   expect reader.find("Home: 56.9", :name).map(label => label.start.x.floor()) == [271]
 }
+
+test "a berm that runs far off the map is named" {
+  site = scene.parse("{yard}\nberm Railway: 10 25 900 25  5")
+  expect Reader(draw(site, View(site.area, 400), contours)).find("Railway", :small).size == 1
+}
+
+test "an address on the area's east edge is labeled" {
+  site =
+    scene.parse("area 0 0 92 40\nsource Pump: 9 9  1  80 80 80 80 80 80 80 80\naddress Home: 92 20")
+  expect Reader(draw(site, View(site.area, 200), contours)).find("Home", :name).size == 1
+}
