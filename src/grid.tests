@@ -52,6 +52,14 @@ test "any area has a finite level at every pixel" (area: Area) {
   expect pixels.levels.all(level => level.is_finite())
 }
 
+test "the corners of any area are on its map, at any size" (area: Area, size: MapSize) {
+  view = View(area, size)
+  for corner in [area.southwest, area.northeast] {
+    spot = view.project(corner)
+    expect 0 <= spot.x <= F64(view.width) and 0 <= spot.y <= F64(view.height)
+  }
+}
+
 test "a cell is half a pixel wide, rounded up to whole decimeters" {
   (meters, cell_size) = each((1, 1), (20, 1), (21, 2), (300, 15), (301, 16))
   site = scene.parse(yard.replace("1000 2000 1040 2020", "0 0 1 {meters}"))

@@ -137,3 +137,51 @@ test "an address on the area's east edge is labeled" {
     scene.parse("area 0 0 92 40\nsource Pump: 9 9  1  80 80 80 80 80 80 80 80\naddress Home: 92 20")
   expect Reader(draw(site, View(site.area, 200), contours)).find("Home", :name).size == 1
 }
+
+// In meters. The area's shorter side leaves room for a label on either side of any barrier.
+type Side = Int where 80 <= it <= 130
+type Overhang = Int where 0 <= it <= 5000
+
+// A place in the area, which is often on an edge.
+data Place { east: Quarters, north: Quarters }
+type Quarters = Int where 0 <= it <= 4
+
+fn Place.meters(self, width: Side, height: Side) -> (Int, Int) {
+  (width * @east / 4, height * @north / 4)
+}
+
+// A map of one entry. The scene's own source is off the map, so it takes no room.
+fn lone_map(width: Side, height: Side, entry: Str) -> Reader {
+  site = scene.parse("area 0 0 {width} {height}\nsource Far: -900 0  1  0 0 0 0 0 0 0 0\n{entry}")
+  Reader(draw(site, View(site.area, 200), contours))
+}
+
+test "on an empty map, a source or an address anywhere in the area is named" (
+  width: Side,
+  height: Side,
+  place: Place,
+) {
+  (x, y) = place.meters(width, height)
+  entry = each("address Inn: {x} {y}", "source Inn: {x} {y}  1  0 0 0 0 0 0 0 0")
+  expect lone_map(width, height, entry).find("Inn", :name).size == 1
+}
+
+test "on an empty map, a barrier is named where it shows, however far it runs on" (
+  width: Side,
+  height: Side,
+  place: Place,
+  before: Overhang,
+  after: Overhang,
+) {
+  // It goes through the place, level, upright or at a slant.
+  (x, y) = place.meters(width, height)
+  (east, north) = each((1, 0), (0, -1), (2, 1))
+  start = "{x - east * before} {y - north * before}"
+  end = "{x + east * (after + 1)} {y + north * (after + 1)}"
+  labels = lone_map(width, height, "wall Bank: {start} {end}  0").find("Bank", :small)
+  expect labels.size == 1
+
+  spot = vec2(F64(x), F64(height - y)) * 200 / F64(max(width, height))
+  across = vec2(F64(north), F64(east)) / F64(east).hypot(F64(north))
+  expect (labels[0].center() - spot).dot(across).abs() < 35
+}
