@@ -42,6 +42,29 @@ pub fn Line.touches(self, rectangle: Rectangle) -> Bool {
     and across.dot(rectangle.top_left + half_size - @from).abs() <= across.abs().dot(half_size)
 }
 
+// The middle of the part of a line that's in a rectangle, or on its edge.
+pub fn Line.middle_within(self, rectangle: Rectangle) -> Spot? {
+  Rectangle { top_left, bottom_right } = rectangle
+  across = try span_between(@from.x, @to.x, top_left.x, bottom_right.x)
+  down = try span_between(@from.y, @to.y, top_left.y, bottom_right.y)
+  enters = max(max(across.0, down.0), 0)
+  leaves = min(min(across.1, down.1), 1)
+  if enters > leaves { return none }
+
+  // Rounding mustn't take it off the edge.
+  @from.mix(@to, (enters + leaves) / 2).max(top_left).min(bottom_right)
+}
+
+// How far along the way from `from` to `to` a number is when it enters a range, and when it leaves.
+fn span_between(from: F64, to: F64, low: F64, high: F64) -> (F64, F64)? {
+  if from == to {
+    return if low <= from <= high { (0, 1) } else { none }
+  }
+
+  (at_low, at_high) = ((low - from) / (to - from), (high - from) / (to - from))
+  (min(at_low, at_high), max(at_low, at_high))
+}
+
 // Colors are in linear light, row by row from the top left.
 pub type Canvas { pub readonly width: Size, pub readonly height: Size, pixels: List<Rgb> }
   where pixels.size == width * height

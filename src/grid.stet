@@ -59,9 +59,11 @@ pub fn View.new(area: Area, size: MapSize) -> View {
   }
 }
 
-// A place's distance in pixels from the map's top left corner.
+// A place's distance in pixels from the map's top left corner. It's only rounded once, so a place
+// on the area's edge is never put off the map.
 pub fn View.project(self, point: Point) -> Vec2<F64> {
-  vec2(F64(point.x - @area.southwest.x), F64(@area.northeast.y - point.y)) / @decimeters_per_pixel
+  decimeters = vec2(F64(point.x - @area.southwest.x), F64(@area.northeast.y - point.y))
+  decimeters * F64(max(@width, @height)) / F64(max(@area.width(), @area.height()))
 }
 
 pub fn View.cell_levels(self, soundscape: Soundscape) -> Grid {

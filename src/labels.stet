@@ -49,6 +49,12 @@ pub fn Labels.add_beside(edit self, text: Lettering, symbol: Spot) -> Bool {
   false
 }
 
+// Labels the part of a line that's on the map. Returns false if there's no room.
+pub fn Labels.add_along(edit self, text: Lettering, line: Line) -> Bool {
+  whole_map = Rectangle { top_left: vec2(0.0, 0.0), bottom_right: @map_size }
+  line.middle_within(whole_map) is some(middle) and @add_beside(text, middle)
+}
+
 fn Labels.is_on_map(self, spot: Spot) -> Bool {
   0 <= spot.x <= @map_size.x and 0 <= spot.y <= @map_size.y
 }

@@ -56,9 +56,7 @@ fn add_names(edit labels: Labels, scene: Scene, view: View) {
   for named in scene.barriers {
     if written.has(named.name) { continue }
     line = project_line(view, named.barrier.line)
-    if labels.add_beside(Lettering(named.name, small_height), line.from.mix(line.to, 0.5)) {
-      written.add(named.name)
-    }
+    if labels.add_along(Lettering(named.name, small_height), line) { written.add(named.name) }
   }
 }
 
