@@ -1,0 +1,33 @@
+#!/bin/sh
+# Checks that a path only pays for the barriers that are near it. A map with hundreds of walls is
+# compared with the same map with none, in processor time, so that the machine's speed doesn't matter.
+set -eu
+
+awk 'BEGIN {
+  print "area 0 0 1500 1000"
+  for (i = 0; i < 60; i++)
+    print "source Bar " i ":", i * 617 % 1500, i * 389 % 1000, "3 88 83 76 76 74 70 63 54"
+}' > open.txt
+
+seconds_to_map() {
+  ("$PROGRAM" "$1" map.ppm --size 600 > table && times) > spent
+  awk -F '[ms ]+' 'NR == 2 { print 60 * ($1 + $3) + $2 + $4 }' spent
+}
+
+in_the_open=$(seconds_to_map open.txt)
+
+# Takes a name for the walls, and an awk program that prints them.
+check() {
+  { cat open.txt; awk "BEGIN { $2 }"; } > walled.txt
+  walled=$(seconds_to_map walled.txt)
+  echo "$1: $walled s, against $in_the_open s in the open"
+  awk "BEGIN { exit !($walled < 75 * $in_the_open) }"
+}
+
+check "150 buildings" 'for (i = 0; i < 150; i++) {
+  x = i * 271 % 1500; y = i * 563 % 1000
+  print "wall Block:", x, y, x + 20, y, 12
+  print "wall Block:", x + 20, y, x + 20, y + 15, 12
+  print "wall Block:", x + 20, y + 15, x, y + 15, 12
+  print "wall Block:", x, y + 15, x, y, 12
+}'
