@@ -31,3 +31,15 @@ check "150 buildings" 'for (i = 0; i < 150; i++) {
   print "wall Block:", x + 20, y + 15, x, y + 15, 12
   print "wall Block:", x, y + 15, x, y, 12
 }'
+
+check "a winding berm in 600 pieces" 'for (i = 0; i < 600; i++)
+  print "berm Bank:", 2.5 * i, 500 + int(200 * sin(i / 50)),
+    2.5 * (i + 1), 500 + int(200 * sin((i + 1) / 50)), 8'
+
+check "long walls behind the sources" 'for (i = 1; i <= 600; i++)
+  print "wall Yard:", -2000 - i, 1000 + i, 1000 - i, 4000 + i, 10'
+
+check "short walls all around the area" 'for (i = 0; i < 600; i++) {
+  x = 750 + int(1000 * cos(i)); y = 500 + int(1000 * sin(i))
+  print "wall Shed:", x, y, x + i % 7 + 1, y + i % 5, 10
+}'
