@@ -1,5 +1,5 @@
 // How sound gets from the sources to a listener. Everything here is a power, and not a level.
-import ./geometry { Coordinate, Point, Segment, crosses }
+import ./geometry { Bounds, Coordinate, Point, Segment, crosses, may_cross }
 import ./spectrum { Decibels, Spectrum, octave_count, open_air, silence }
 
 part proofs/acoustics
@@ -99,6 +99,49 @@ pub fn heard_at(listener: Point, sources: [Source], barriers: [Barrier]) -> Spec
   for source in sources { total = total + source.heard_at(listener, barriers) }
 
   total
+}
+
+// The same for each of several listeners. It's much faster if they're close together, since most
+// barriers are then ruled out for all of them at once.
+pub fn heard_at_each(listeners: [Point], sources: [Source], barriers: [Barrier]) -> List<Spectrum> {
+  claim result.size == listeners.size
+  claim every i, listener in listeners {
+    identical(result[i], heard_at(listener, sources, barriers))
+  }
+
+  bounds = Bounds.around(listeners)
+  var totals = List.filled(listeners.size, silence)
+  for done, source in sources {
+    invariant totals.size == listeners.size
+    invariant every i, listener in listeners {
+      identical(totals[i], power_sum(listener, sources[..done], barriers))
+    }
+
+    source.add_to_each(edit totals, listeners, bounds, barriers)
+  }
+
+  totals
+}
+
+fn Source.add_to_each(
+  self,
+  edit totals: [Spectrum],
+  listeners: [Point],
+  bounds: Bounds,
+  barriers: [Barrier],
+) {
+  proved require totals.size == listeners.size
+  proved require every listener in listeners { bounds.has(listener) }
+
+  claim every i, listener in listeners {
+    identical(totals[i], (old totals)[i] + @heard_at(listener, barriers))
+  }
+
+  suspects = barriers.filter(barrier => may_cross(@position, bounds, barrier.line))
+  for i, listener in listeners {
+    proof only_the_suspects_matter(listener, self, bounds, barriers, suspects)
+    totals[i] = totals[i] + @heard_at(listener, suspects)
+  }
 }
 
 spec fn power_sum(listener: Point, sources: [Source], barriers: [Barrier]) -> Spectrum {

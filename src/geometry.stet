@@ -11,6 +11,25 @@ pub data Point { x: Coordinate, y: Coordinate }
 
 pub data Segment { start: Point, end: Point }
 
+// A rectangle, with its edges.
+pub data Bounds { west: Coordinate, south: Coordinate, east: Coordinate, north: Coordinate }
+
+pub spec fn Bounds.has(self, point: Point) -> Bool {
+  @west <= point.x <= @east and @south <= point.y <= @north
+}
+
+pub fn Bounds.around(points: [Point]) -> Bounds {
+  claim every point in points { result.has(point) }
+
+  var west = max_coordinate, south = max_coordinate, east = -max_coordinate, north = -max_coordinate
+  for point in points {
+    (west, east) = (min(west, point.x), max(east, point.x))
+    (south, north) = (min(south, point.y), max(north, point.y))
+  }
+
+  Bounds { west, south, east, north }
+}
+
 // In square decimeters.
 pub fn Point.distance_squared(self, other: Point) -> Int {
   claim 0 <= result <= 8 * max_coordinate * max_coordinate
@@ -39,6 +58,47 @@ pub fn crosses(from: Point, to: Point, barrier: Segment) -> Bool {
   start_side = turn(from, to, start)
   end_side = turn(from, to, end)
   start_side == 0 or end_side == 0 or have_opposite_signs(start_side, end_side)
+}
+
+// False if the barrier's shadow misses the bounds by lying wholly beyond one of its three edges,
+// which are the barrier itself and the rays past its ends.
+pub fn may_cross(from: Point, bounds: Bounds, barrier: Segment) -> Bool {
+  Segment { start, end } = barrier
+  (right, left) = if turn(start, end, from) > 0 { (start, end) } else { (end, start) }
+  bounds.reaches_left_of(left, right)
+    and bounds.reaches_left_of(from, right)
+    and bounds.reaches_left_of(left, from)
+}
+
+// Whether any of it is on the line through `from` and `to`, or to its left.
+fn Bounds.reaches_left_of(self, from: Point, to: Point) -> Bool {
+  leftmost = Point {
+    x: if to.y > from.y { @west } else { @east },
+    y: if to.x > from.x { @north } else { @south },
+  }
+
+  turn(from, to, leftmost) >= 0
+}
+
+pub proof fn no_crossing_is_ruled_out(from: Point, to: Point, bounds: Bounds, barrier: Segment) {
+  require bounds.has(to)
+
+  claim if crosses(from, to, barrier) { may_cross(from, bounds, barrier) }
+
+  spec (a, b) = (barrier.start, barrier.end)
+  if not crosses(from, to, barrier) { return }
+  if turn(a, b, from) > 0 {
+    crossing_ends_in_the_shadow(from, to, a, b)
+    a_point_on_the_left_is_reached(bounds, b, a, to)
+    a_point_on_the_left_is_reached(bounds, from, a, to)
+    a_point_on_the_left_is_reached(bounds, b, from, to)
+  } else {
+    crossing_ignores_the_barriers_direction(from, to, a, b)
+    crossing_ends_in_the_shadow(from, to, b, a)
+    a_point_on_the_left_is_reached(bounds, a, b, to)
+    a_point_on_the_left_is_reached(bounds, from, b, to)
+    a_point_on_the_left_is_reached(bounds, a, from, to)
+  }
 }
 
 pub proof fn crossing_ignores_the_paths_direction(from: Point, to: Point, barrier: Segment) {

@@ -7,6 +7,8 @@ import ./scene { Area, Soundscape }
 // The pixels along a map's longer side.
 pub type MapSize = Int where 100 <= it <= 10_000
 
+const tile_side = 32  // cells
+
 // Levels in dB(A), row by row from the northwest corner.
 pub type Grid { pub readonly width: Size, pub readonly height: Size, levels: List<F32> }
   where width > 0 and height > 0 and levels.size == width * height
@@ -66,15 +68,30 @@ pub fn View.project(self, point: Point) -> Vec2<F64> {
   decimeters * F64(max(@width, @height)) / F64(max(@area.width(), @area.height()))
 }
 
+// The cells are worked out a square tile at a time, since neighbors are behind the same barriers.
 pub fn View.cell_levels(self, soundscape: Soundscape) -> Grid {
-  Grid.filled_by(@area.width() / @cell_size + 1, @area.height() / @cell_size + 1, (column, row) => {
-    cell = Point {
-      x: @area.southwest.x + column * @cell_size,
-      y: @area.northeast.y - row * @cell_size,
-    }
+  width = @area.width() / @cell_size + 1
+  height = @area.height() / @cell_size + 1
+  var levels = List.filled(width * height, F32(0))
+  levels.parallel_chunks(tile_side * width, (start, edit rows) => {
+    top = start / width
+    for left in 0..width by tile_side {
+      columns = min(tile_side, width - left)
+      tile = List.filled_by(rows.size / width * columns, i => {
+        @cell_position(left + i % columns, top + i / columns)
+      })
 
-    F32(soundscape.heard_at(cell).level())
+      for i, heard in soundscape.heard_at_each(tile) {
+        rows[i / columns * width + left + i % columns] = F32(heard.level())
+      }
+    }
   })
+
+  Grid { width, height, levels }
+}
+
+fn View.cell_position(self, column: Int, row: Int) -> Point {
+  Point { x: @area.southwest.x + column * @cell_size, y: @area.northeast.y - row * @cell_size }
 }
 
 // Each pixel's level is a weighted mean of the cells around it. The level jumps at the edge of a

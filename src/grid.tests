@@ -79,7 +79,7 @@ data WallEntry { x: Meters, y: Meters, to_x: Meters, to_y: Meters, loss: Loss }
 type SourceEntries = List<SourceEntry> where 1 <= it.size <= 3
 type WallEntries = List<WallEntry> where it.size <= 3
 
-fn pixels_of(sources: [SourceEntry], walls: [WallEntry]) -> List<F32> {
+fn scene_of(sources: [SourceEntry], walls: [WallEntry]) -> scene.Scene {
   var text = "area 0 0 20 4\n"
   for source in sources {
     text.add("source S: {source.x} {source.y} 1 {"{source.level} ".repeat(8)}\n")
@@ -89,9 +89,28 @@ fn pixels_of(sources: [SourceEntry], walls: [WallEntry]) -> List<F32> {
     text.add("wall W: {wall.x} {wall.y} {wall.to_x} {wall.to_y} {wall.loss}\n")
   }
 
-  site = scene.parse(text)
+  scene.parse(text)
+}
+
+fn pixels_of(sources: [SourceEntry], walls: [WallEntry]) -> List<F32> {
+  site = scene_of(sources, walls)
   view = View(site.area, 100)
   view.pixel_levels(view.cell_levels(site.soundscape())).levels
+}
+
+test "every cell has exactly the level that an address there would be given" (
+  sources: SourceEntries,
+  walls: WallEntries,
+) {
+  site = scene_of(sources, walls)
+  soundscape = site.soundscape()
+  cells = View(site.area, 100).cell_levels(soundscape)
+  expect (cells.width, cells.height) == (201, 41)
+  for y in 0..cells.height {
+    for x in 0..cells.width {
+      expect cells.at(x, y) == F32(soundscape.heard_at(Point { x, y: 40 - y }).level())
+    }
+  }
 }
 
 test "adding a barrier makes no pixel louder" (

@@ -42,10 +42,18 @@ pub fn Scene.soundscape(self) -> Soundscape {
 }
 
 pub fn Soundscape.heard_at(self, listener: Point) -> Spectrum {
-  // So what acoustics proves holds for the grid and for the table.
+  // So what acoustics proves holds for the table.
   claim identical(result, acoustics.heard_at(listener, @sources, @barriers))
 
   acoustics.heard_at(listener, @sources, @barriers)
+}
+
+pub fn Soundscape.heard_at_each(self, listeners: [Point]) -> List<Spectrum> {
+  // And so it holds for the grid, which agrees with the table.
+  claim result.size == listeners.size
+  claim every i, listener in listeners { identical(result[i], @heard_at(listener)) }
+
+  acoustics.heard_at_each(listeners, @sources, @barriers)
 }
 
 // The level of each source by itself, in the scene's order.

@@ -164,3 +164,39 @@ proof fn the_whole_share_changes_nothing(power: F64) {
 
   claim identical(power * 1.0, power)
 }
+
+proof fn only_the_suspects_matter(
+  listener: Point,
+  source: Source,
+  bounds: Bounds,
+  barriers: [Barrier],
+  suspects: [Barrier],
+) {
+  require barriers.size <= max_list, suspects.size <= max_list, bounds.has(listener)
+  require every suspect in suspects {
+    any barrier in barriers { identical(suspect, barrier) }
+  }
+
+  require every barrier in barriers {
+    if may_cross(source.position, bounds, barrier.line) {
+      any suspect in suspects { identical(suspect, barrier) }
+    }
+  }
+
+  claim identical(source.heard_at(listener, suspects), source.heard_at(listener, barriers))
+
+  prove every barrier in barriers {
+    if crosses(source.position, listener, barrier.line) {
+      may_cross(source.position, bounds, barrier.line)
+    }
+  } by {
+    geometry.no_crossing_is_ruled_out(source.position, listener, bounds, barrier.line)
+  }
+
+  spec few = passed_along(source.position, listener, suspects)
+  spec all = passed_along(source.position, listener, barriers)
+  prove every octave in 0..octave_count { few.octaves[octave] <= all.octaves[octave] }
+  prove every octave in 0..octave_count { all.octaves[octave] <= few.octaves[octave] }
+  prove every octave in 0..octave_count { identical(few.octaves[octave], all.octaves[octave]) }
+  prove identical(few, all)
+}

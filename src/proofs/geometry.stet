@@ -46,3 +46,16 @@ proof fn scaling_keeps_the_sign(number: Int, factor: Int, product: Int) {
 
   claim (number > 0) == (product > 0), (number < 0) == (product < 0)
 }
+
+// The next two are why `may_cross` misses nothing.
+proof fn crossing_ends_in_the_shadow(from: Point, to: Point, right: Point, left: Point) {
+  require turn(right, left, from) > 0, crosses(from, to, Segment { start: right, end: left })
+
+  claim turn(left, right, to) >= 0, turn(from, right, to) >= 0, turn(left, from, to) >= 0
+}
+
+proof fn a_point_on_the_left_is_reached(bounds: Bounds, from: Point, to: Point, point: Point) {
+  require bounds.has(point), turn(from, to, point) >= 0
+
+  claim bounds.reaches_left_of(from, to)
+}
