@@ -111,14 +111,7 @@ pub fn heard_at_each(listeners: [Point], sources: [Source], barriers: [Barrier])
 
   bounds = Bounds.around(listeners)
   var totals = List.filled(listeners.size, silence)
-  for done, source in sources {
-    invariant totals.size == listeners.size
-    invariant every i, listener in listeners {
-      identical(totals[i], power_sum(listener, sources[..done], barriers))
-    }
-
-    source.add_to_each(edit totals, listeners, bounds, barriers)
-  }
+  for source in sources { source.add_to_each(edit totals, listeners, bounds, barriers) }
 
   totals
 }

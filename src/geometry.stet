@@ -85,6 +85,7 @@ pub proof fn no_crossing_is_ruled_out(from: Point, to: Point, bounds: Bounds, ba
 
   claim if crosses(from, to, barrier) { may_cross(from, bounds, barrier) }
 
+  // `to` is inside all three edges of the shadow, so the bounds reach inside each of them.
   spec (a, b) = (barrier.start, barrier.end)
   if not crosses(from, to, barrier) { return }
   if turn(a, b, from) > 0 {

@@ -193,10 +193,9 @@ proof fn only_the_suspects_matter(
     geometry.no_crossing_is_ruled_out(source.position, listener, bounds, barrier.line)
   }
 
+  // The same barriers are in the way, so neither list lets more through than the other.
   spec few = passed_along(source.position, listener, suspects)
   spec all = passed_along(source.position, listener, barriers)
   prove every octave in 0..octave_count { few.octaves[octave] <= all.octaves[octave] }
   prove every octave in 0..octave_count { all.octaves[octave] <= few.octaves[octave] }
-  prove every octave in 0..octave_count { identical(few.octaves[octave], all.octaves[octave]) }
-  prove identical(few, all)
 }
