@@ -6,6 +6,12 @@
   its corner, and would promise more quiet than two walls in a row give.
 - **Which single number is "the level"?** Here it's the A-weighted total of the eight bands, dB(A),
   as in most noise ordinances. The bands are entered unweighted.
+- **Should a source that's exactly on a wall be shielded on one side?** Here it isn't, since the scene
+  doesn't say which side it's on. So moving it 0.1 m can change a house by the wall's whole loss.
+- **Should a source that's entered twice be refused?** Here it counts twice, and adds 3 dB with no
+  warning. That's right for twin machines, and wrong for two complaints about one machine.
+- **Should the map refuse to replace a file that isn't a picture?** Here only the scene that was read
+  is safe, so `noise-map friday.txt saturday.txt` destroys Saturday's scene.
 
 ## Rules that must always hold
 1. Sources together are never quieter than the loudest of them alone.
@@ -33,6 +39,8 @@
 - A cell is half a pixel wide, rounded up to whole decimeters.
 - The map's labels go to sources first, and then to addresses, barriers and contours. One that has no
   room is left out. Text is the same size on any map, so a greater `--size` makes room for more.
-- Names on the map lose their accents, and a character that the font lacks is a box. The table has
-  them as they were written, but with a space for a tab, and U+FFFD for any other control character.
+- A barrier is named beside the middle of the part that's on the map.
+- Names on the map lose their accents, and a character that the font lacks, such as ½, is one box.
+  The table has them as they were written, but with a space for a tab, and U+FFFD for any other
+  control character.
 - The map replaces a file of the same name, unless that's the scene.

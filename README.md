@@ -53,7 +53,8 @@ place. A scene needs one area and at least one source. Each entry or comment nee
 Sound falls off by 6 dB for each doubling of the distance. If the straight path crosses barriers,
 each band loses the largest of their losses. Sources then combine by power, band by band. The ground
 is flat, and there are no reflections, no absorption by air or ground, and no bending around a
-barrier's ends.
+barrier's ends. A source or an address that's exactly on a barrier isn't shielded by it, so put it
+at least 0.1 m to one side.
 
 ## What's proved, and what's tested
 **Sound.** These are proved for the sound power at any point, from all of a scene's sources and
@@ -64,9 +65,10 @@ barriers, rounding included:
 - Adding barriers never raises the A-weighted power, nor the power in any octave.
 - In each octave, a source loses just what the most effective barrier in its way takes off, and
   nothing if none is in its way.
+- Skipping the barriers that are far from a part of the map never changes the power there.
 
-Those proofs begin and end with powers. Turning the scene's decibels into powers, and powers back
-into decibels, is only tested. So are the falloff with distance and the A-weighting's figures, against
+Those proofs begin and end with powers, and don't say that the powers are the right ones. Turning
+decibels into powers and back, the falloff with distance and the A-weighting are only tested, against
 a calculation in decibels. The first three rules are tested in decibels too, and the first and third
 on the map's pixels. That each source's power and each barrier's share are in the range that the
 proofs need is checked at run time, as the scene is read.
@@ -84,11 +86,12 @@ proofs need is checked at run time, as the scene is read.
   those are the contours that the drawing code is given.
 - A level's band lies between the right two contours, and never falls as the level rises, whether
   that's before or after it's rounded to the nearest tenth.
-- The contour that a pixel is shaded by is one that bounds its band, and the pixel is never put on
-  the wrong side of it. The colors themselves are only tested.
+- A pixel is never put on the wrong side of a contour, going by its smoothed level. Its color, and
+  where the lines are drawn, are only tested.
 
 **Files.** It's proved that the map is only saved after the system has said that its path isn't the
-scene's file. Another program could still move a file between the two.
+scene's file. Another program could still move a file between the two. Any other file at that path is
+replaced, even another scene.
 
 **The rest is only tested:** reading the scene and the options, the table, the grid, and everything
 that's drawn. The tests read the picture back from its pixels. They look up each pixel's color in the

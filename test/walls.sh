@@ -1,6 +1,6 @@
 #!/bin/sh
 # Checks that a path only pays for the barriers that are near it. A map with hundreds of walls is
-# compared with the same map with none, in processor time, so that the machine's speed doesn't matter.
+# compared with one with none, in processor time, so that the machine's speed doesn't matter.
 set -eu
 
 awk 'BEGIN {
