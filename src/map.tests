@@ -185,3 +185,7 @@ test "on an empty map, a barrier is named where it shows, however far it runs on
   across = vec2(F64(north), F64(east)) / F64(east).hypot(F64(north))
   expect (labels[0].center() - spot).dot(across).abs() < 35
 }
+
+test "a barrier that has no room beside its middle is named farther along" {
+  expect lone_map(80, 80, "wall Bank: 0 0 12 6  0").find("Bank", :small).size == 1
+}
