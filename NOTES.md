@@ -39,7 +39,8 @@
 - A cell is half a pixel wide, rounded up to whole decimeters.
 - The map's labels go to sources first, and then to addresses, barriers and contours. One that has no
   room is left out. Text is the same size on any map, so a greater `--size` makes room for more.
-- A barrier is named beside the middle of the part that's on the map.
+- A barrier is named beside the middle of the part that's on the map, or farther along if there's no
+  room there.
 - Names on the map lose their accents, and a character that the font lacks, such as ½, is one box.
   The table has them as they were written, but with a space for a tab, and U+FFFD for any other
   control character.

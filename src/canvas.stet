@@ -42,17 +42,15 @@ pub fn Line.touches(self, rectangle: Rectangle) -> Bool {
     and across.dot(rectangle.top_left + half_size - @from).abs() <= across.abs().dot(half_size)
 }
 
-// The middle of the part of a line that's in a rectangle, or on its edge.
-pub fn Line.middle_within(self, rectangle: Rectangle) -> Spot? {
+// The part of a line that's in a rectangle, or on its edge, to within rounding.
+pub fn Line.clipped_to(self, rectangle: Rectangle) -> Line? {
   Rectangle { top_left, bottom_right } = rectangle
   across = try span_between(@from.x, @to.x, top_left.x, bottom_right.x)
   down = try span_between(@from.y, @to.y, top_left.y, bottom_right.y)
   enters = max(max(across.0, down.0), 0)
   leaves = min(min(across.1, down.1), 1)
   if enters > leaves { return none }
-
-  // Rounding mustn't take it off the edge.
-  @from.mix(@to, (enters + leaves) / 2).max(top_left).min(bottom_right)
+  Line { from: @from.mix(@to, enters), to: @from.mix(@to, leaves) }
 }
 
 // How far along the way from `from` to `to` a number is when it enters a range, and when it leaves.

@@ -49,10 +49,18 @@ pub fn Labels.add_beside(edit self, text: Lettering, symbol: Spot) -> Bool {
   false
 }
 
-// Labels the part of a line that's on the map. Returns false if there's no room.
+// Tries the middle of the part of a line that's on the map, and then farther along it. Returns
+// false if there's no room.
 pub fn Labels.add_along(edit self, text: Lettering, line: Line) -> Bool {
-  whole_map = Rectangle { top_left: vec2(0.0, 0.0), bottom_right: @map_size }
-  line.middle_within(whole_map) is some(middle) and @add_beside(text, middle)
+  origin = vec2(0.0, 0.0)
+  shown = line.clipped_to(Rectangle { top_left: origin, bottom_right: @map_size }) else return false
+  for along in [0.5, 0.25, 0.75, 0.0, 1.0] {
+    // Rounding mustn't take a spot off the map's edge.
+    spot = shown.from.mix(shown.to, along).max(origin).min(@map_size)
+    if @add_beside(text, spot) { return true }
+  }
+
+  false
 }
 
 fn Labels.is_on_map(self, spot: Spot) -> Bool {
