@@ -189,3 +189,7 @@ test "on an empty map, a barrier is named where it shows, however far it runs on
 test "a barrier that has no room beside its middle is named farther along" {
   expect lone_map(80, 80, "wall Bank: 0 0 12 6  0").find("Bank", :small).size == 1
 }
+
+test "a barrier that only grazes the map's corner is named" {
+  expect lone_map(81, 81, "wall Bank: 79 -1 89 4  0").find("Bank", :small).size == 1
+}
