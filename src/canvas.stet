@@ -42,7 +42,7 @@ pub fn Line.touches(self, rectangle: Rectangle) -> Bool {
     and across.dot(rectangle.top_left + half_size - @from).abs() <= across.abs().dot(half_size)
 }
 
-// The part of a line that's in a rectangle, or on its edge, to within rounding.
+// The part of a line that's in a rectangle.
 pub fn Line.clipped_to(self, rectangle: Rectangle) -> Line? {
   Rectangle { top_left, bottom_right } = rectangle
   across = try span_between(@from.x, @to.x, top_left.x, bottom_right.x)

@@ -53,9 +53,11 @@ pub fn Labels.add_beside(edit self, text: Lettering, symbol: Spot) -> Bool {
 // false if there's no room.
 pub fn Labels.add_along(edit self, text: Lettering, line: Line) -> Bool {
   origin = vec2(0.0, 0.0)
-  shown = line.clipped_to(Rectangle { top_left: origin, bottom_right: @map_size }) else return false
+
+  // A line has some width, so it shows even if it's a pixel outside.
+  reach = Rectangle { top_left: origin, bottom_right: @map_size }.grown(1)
+  shown = line.clipped_to(reach) else return false
   for along in [0.5, 0.25, 0.75, 0.0, 1.0] {
-    // Rounding mustn't take a spot off the map's edge.
     spot = shown.from.mix(shown.to, along).max(origin).min(@map_size)
     if @add_beside(text, spot) { return true }
   }
