@@ -1,13 +1,6 @@
 # Notes
 
 ## Open questions
-- **What does a path lose when it crosses several barriers?** SPEC.md doesn't say. Here it loses the
-  largest of their losses in each band, and not their sum. A sum would count a bent wall twice at
-  its corner, and would promise more quiet than two walls in a row give.
-- **Which single number is "the level"?** Here it's the A-weighted total of the eight bands, dB(A),
-  as in most noise ordinances. The bands are entered unweighted.
-- **Should a source that's exactly on a wall be shielded on one side?** Here it isn't, since the scene
-  doesn't say which side it's on. So moving it 0.1 m can change a house by the wall's whole loss.
 - **Should a source that's entered twice be refused?** Here it counts twice, and adds 3 dB with no
   warning. That's right for twin machines, and wrong for two complaints about one machine.
 - **Should the map refuse to replace a file that isn't a picture?** Here only the scene that was read
@@ -23,6 +16,8 @@
 6. Sound never leaks through the joint where two barriers meet.
 
 ## Other rules
+- A path through several barriers loses the largest of their losses in each band, and not their sum.
+- "The level" is the A-weighted total of the eight bands, dB(A). The bands are entered unweighted.
 - A source's level stops rising at 1 m from it, or at its reference distance if that's nearer.
 - A source or an address that's exactly on a barrier isn't shielded by it, on either side. Nor is a
   path that runs along one.
