@@ -74,6 +74,57 @@ test "the map never overwrites the scene" with scenarios {
   })
 }
 
+const friday = """
+  title Friday
+  area 0 0 200 120
+  source Generator: 50 50 7 84 82 77 73 70 67 62 55
+  address 4 Mill Lane: 120 50
+  """
+
+const saturday = """
+  title Saturday
+  area 0 0 200 120
+  source The Anchor bar: 150 60 3 88 83 76 76 74 70 63 54
+  address 4 Mill Lane: 120 50
+  """
+
+fn not_a_picture(name: Str) -> CommandResult {
+  refusal(2, "the map would overwrite {name}, which isn't a PPM picture")
+}
+
+test "naming a second scene as the map loses neither, and then each can be mapped" with scenarios {
+  with_tool(() => {
+    write_file("friday.txt", friday)
+    write_file("saturday.txt", saturday)
+    expect run_command("friday.txt saturday.txt") == not_a_picture("saturday.txt")
+    expect read_file("saturday.txt") == saturday
+
+    expect run_command("saturday.txt map.ppm") == CommandResult {
+      stdout: """
+        Address      dB(A)    63   125   250   500    1k    2k    4k    8k  Loudest source
+        4 Mill Lane   58.1  67.5  62.5  55.5  55.5  53.5  49.5  42.5  33.5  The Anchor bar (58.1)
+
+        """,
+    }
+
+    expect run_command("friday.txt map.ppm") == CommandResult {
+      stdout: """
+        Address      dB(A)    63   125   250   500    1k    2k    4k    8k  Loudest source
+        4 Mill Lane   56.0  64.0  62.0  57.0  53.0  50.0  47.0  42.0  35.0  Generator (56.0)
+
+        """,
+    }
+  })
+}
+
+test "a note isn't taken for a picture by its name or its first letters" with scenarios {
+  with_tool(() => {
+    write_file("notes.ppm", "P6 permit, renewed in May\n")
+    expect run_command("yard notes.ppm --size 100") == not_a_picture("notes.ppm")
+    expect read_file("notes.ppm") == "P6 permit, renewed in May\n"
+  })
+}
+
 test "a map replaces an older one, unless the scene is refused" with scenarios {
   with_tool(() => {
     write_file("map", "last week's")
