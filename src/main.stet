@@ -30,6 +30,15 @@ claim before io.save(path, _, _) {
   }
 }
 
+// Nothing is saved over an ordinary file that has something in it, unless its first line is P6.
+claim before io.save(path, _, _) {
+  last io.stat(path) returned found and every contents: List<u8> {
+    if found is some(file) and file.kind is :file and file.size > 0 {
+      if io.holds(path.display(), contents) { contents.cut('\n').0 == "P6".bytes }
+    }
+  }
+}
+
 claim never uses files except [files.read, io.save]
 
 fn read_scene(file: cli.File) -> Scene {

@@ -125,6 +125,23 @@ test "a note isn't taken for a picture by its name or its first letters" with sc
   })
 }
 
+test "whatever a file holds, it's replaced just if it's empty or its first line is P6" (
+  rest: List<u8>,
+) with scenarios {
+  contents = concat([each("", "P", "P6", "P6\n", "P6\r\n", "P3\n", "\nP6\n"), rest])
+  with_tool(() => {
+    write_file("map", contents)
+    outcome = run_command("yard map --size 100")
+    if contents.is_empty() or contents.split('\n').first() == "P6".bytes {
+      expect outcome == CommandResult { stdout: yard_table }
+      expect (read_file_bytes("map") else []).starts_with("P6\n688 206\n255\n")
+    } else {
+      expect outcome == not_a_picture("map")
+      expect read_file_bytes("map") == contents
+    }
+  })
+}
+
 test "a map replaces an older one, unless the scene is refused" with scenarios {
   with_tool(() => {
     write_file("map", "last week's")
