@@ -3,8 +3,6 @@
 ## Open questions
 - **Should a source that's entered twice be refused?** Here it counts twice, and adds 3 dB with no
   warning. That's right for twin machines, and wrong for two complaints about one machine.
-- **Should the map refuse to replace a file that isn't a picture?** Here only the scene that was read
-  is safe, so `noise-map friday.txt saturday.txt` destroys Saturday's scene.
 
 ## Rules that must always hold
 1. Sources together are never quieter than the loudest of them alone.
@@ -14,6 +12,7 @@
 4. A path crosses a barrier, or doesn't, whichever end it's traced from.
 5. A louder cell is never in a lower band of the map.
 6. Sound never leaks through the joint where two barriers meet.
+7. A run never changes a file that has something in it and isn't a picture.
 
 ## Other rules
 - A path through several barriers loses the largest of their losses in each band, and not their sum.
@@ -39,4 +38,6 @@
 - Names on the map lose their accents, and a character that the font lacks, such as ½, is one box.
   The table has them as they were written, but with a space for a tab, and U+FFFD for any other
   control character.
-- The map replaces a file of the same name, unless that's the scene.
+- A file is a picture if it begins with `P6` and then an LF or its end. A CR or a space there makes
+  it something else.
+- If the system won't even say what's at the map's path, that's a map that wasn't saved, and exits 3.

@@ -25,9 +25,12 @@ column is the source that's loudest there, and its dB(A) by itself.
 | `--step N` | the decibels between contours | 5 |
 | `--size N` | the pixels along the map's longer side, from 100 to 10,000 | 1000 |
 
-It exits with 1 for a mistake in the scene, 2 for a wrong option or a file that can't be read, and 3
-if the map or the table couldn't be written. A closed pipe, as with `| head`, ends it quietly with
-141.
+The map replaces an empty file, or one whose first line is exactly `P6`, as a map's is. It won't
+overwrite any other ordinary file, nor one that it can't read to find out.
+
+It exits with 1 for a mistake in the scene, 2 for a wrong option, a file that can't be read or one
+that it won't overwrite, and 3 if the map or the table couldn't be written. A closed pipe, as with
+`| head`, ends it quietly with 141.
 
 ## The scene file
 
@@ -90,8 +93,9 @@ proofs need is checked at run time, as the scene is read.
   where the lines are drawn, are only tested.
 
 **Files.** It's proved that the map is only saved after the system has said that its path isn't the
-scene's file. Another program could still move a file between the two. Any other file at that path is
-replaced, even another scene.
+scene's file. And if the system says that an ordinary file with something in it is there, it's proved
+that the map is only saved if that file's first line is `P6`. Another program could still change the
+file between the look and the save. That an older map does get replaced is only tested.
 
 **The rest is only tested:** reading the scene and the options, the table, the grid, and everything
 that's drawn. The tests read the picture back from its pixels. They look up each pixel's color in the

@@ -54,6 +54,31 @@ fn draw_map(site: Scene, options: Options) -> List<u8> {
   page.draw(site, View(site.area, options.size), contours).to_ppm()
 }
 
+// Whether a file's first line is exactly P6.
+fn is_picture(path: Path) -> Bool {
+  file = io.open(path)
+  start = file.read_exact(0, 3) else return file.read_exact(0, 2) == "P6".bytes
+  start == "P6\n".bytes
+}
+
+// Drawing takes a while, so what's at the path is only looked at once the picture is ready.
+fn save_map(file: cli.File, picture: [u8]) {
+  path = file.path()
+  found = io.stat(path) catch e { fail Failure.write_failed("the map wasn't saved: {e}") }
+  if found is some(older) and older.kind is :file and older.size > 0 {
+    refusal = "the map would overwrite {file.text()}"
+    may_replace = is_picture(path) catch e {
+      fail Failure.bad_file("{refusal}, which can't be read: {e.reason}")
+    }
+
+    if not may_replace {
+      fail Failure.bad_file("{refusal}, which isn't a PPM picture")
+    }
+  }
+
+  io.save(path, picture) catch e { fail Failure.write_failed("the map wasn't saved: {e}") }
+}
+
 fn run(options: Options) {
   // The map is drawn with the contours that were asked for.
   claim before page.draw(_, _, contours) {
@@ -72,9 +97,7 @@ fn run(options: Options) {
 
   if is_the_scene { fail Failure.bad_file("the map would overwrite the scene") }
 
-  io.save(map_path, draw_map(site, options)) catch e {
-    fail Failure.write_failed("the map wasn't saved: {e}")
-  }
+  save_map(options.map_file, draw_map(site, options))
 
   io.with_stdout(print => print(report.address_table(site))) catch e {
     fail Failure.write_failed("the table is incomplete: {e}")

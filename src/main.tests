@@ -1,4 +1,5 @@
 // These tests run the real main on a simulated machine.
+import file_details
 import shading { Rgb }
 import vectors { vec2 }
 import server/scenarios {
@@ -144,12 +145,26 @@ test "whatever a file holds, it's replaced just if it's empty or its first line 
 
 test "a map replaces an older one, unless the scene is refused" with scenarios {
   with_tool(() => {
-    write_file("map", "last week's")
+    write_file("map", "P6\nlast week's")
     expect run_command("typo map").exit_code == 1
-    expect read_file("map") == "last week's"
+    expect read_file("map") == "P6\nlast week's"
 
     expect run_command("yard map --size 120").exit_code == 0
     expect saved_picture().height == 212
+  })
+}
+
+test "a file that can be written but not read is left alone, unless it's empty" with scenarios {
+  with_tool(() => {
+    write_file("map", "P6\nlast week's")
+    write_file("blank", "")
+    file_details.chmod("map", 0o200)
+    file_details.chmod("blank", 0o200)
+
+    expect run_command("yard map --size 100")
+      == refusal(2, "the map would overwrite map, which can't be read: access is denied")
+    expect read_file("map") == "P6\nlast week's"
+    expect run_command("yard blank --size 100") == CommandResult { stdout: yard_table }
   })
 }
 
