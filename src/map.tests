@@ -193,3 +193,40 @@ test "a barrier that has no room beside its middle is named farther along" {
 test "a barrier that only grazes the map's corner is named" {
   expect lone_map(81, 81, "wall Bank: 79 -1 89 4  0").find("Bank", :small).size == 1
 }
+
+const market_square = """
+  title Market Square
+  area 0 0 220 160
+  source O'Neill's patio: 110 70 3 86 82 75 74 72 68 60 52
+  source Club Vibe: 122 68 10 92 84 70 62 58 52 45 38
+  wall Yard: 100 60 130 60 5 6 8 10 12 14 16 18
+  wall Yard: 130 60 130 80 5 6 8 10 12 14 16 18
+  wall Yard: 130 80 100 80 5 6 8 10 12 14 16 18
+  wall Yard: 100 80 100 60 5 6 8 10 12 14 16 18
+  address 1 Market Sq: 100 95
+  address 3 Market Sq: 108 95
+  address 5 Market Sq: 116 95
+  address 7 Market Sq: 124 95
+  address 9 Market Sq: 132 95
+  address 11 Market Sq: 140 95
+  """
+
+test "two bars in a yard and a row of six houses each have a label that's plainly theirs" {
+  labeled: List<(Str, F64, F64)> = [
+    ("O'Neill's patio", 110, 70),
+    ("Club Vibe", 122, 68),
+    ("1 Market Sq: 54.9", 100, 95),
+    ("3 Market Sq: 56.0", 108, 95),
+    ("5 Market Sq: 56.7", 116, 95),
+    ("7 Market Sq: 56.7", 124, 95),
+    ("9 Market Sq: 56.1", 132, 95),
+    ("11 Market Sq: 55.1", 140, 95),
+  ]
+  spots = labeled.map(((_, x, y)) => vec2(x, 160 - y) * 1000 / 220)
+  site = scene.parse(market_square)
+  reader = Reader(draw(site, View(site.area, 1000), contours))
+  for i, (text, _, _) in labeled {
+    expect reader.find(text, :name).map(label => reader.is_label_of(label, spots[i], spots))
+      == [true]
+  }
+}

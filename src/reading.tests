@@ -78,6 +78,58 @@ pub fn Reader.has_beside(self, text: Str, font: Font, spot: Spot) -> Bool {
   max(gap.x, gap.y) < 13
 }
 
+// Whether a label can only be taken to name the symbol at `own`. Either a line leads there, or it has
+// no line and every other symbol is twice as far from its ink. Symbols that overlap count as one.
+pub fn Reader.is_label_of(self, label: Writing, own: Spot, all_symbols: [Spot]) -> Bool {
+  overlapping = all_symbols.filter(other => (other - own).length() < 10)
+  if @line_end(label) is some(end) {
+    return overlapping.any(symbol => (symbol - end).length() < 11)
+  }
+
+  own_gap = @gap(label, own)
+  all_symbols.all(other => overlapping.has(other) or @gap(label, other) >= 2 * own_gap)
+}
+
+// How far a spot is from the nearest of a label's ink.
+fn Reader.gap(self, label: Writing, spot: Spot) -> F64 {
+  ink = @inked.map(pixel => middle_of(pixel.x, pixel.y)).filter(dot => label.distance_to(dot) < 3.5)
+  ink.map(dot => (dot - spot).length()).min() else panic("text has ink")
+}
+
+// From the box that the capitals would fill.
+fn Writing.distance_to(self, spot: Spot) -> F64 {
+  ((spot - @center()).abs() - vec2(@width, @font.height) / 2).max(vec2(0.0, 0.0)).length()
+}
+
+fn middle_of(x: Int, y: Int) -> Spot { vec2(F64(x), F64(y)) + 0.5 }
+
+// Follows the bright blue line that begins at a label to its other end. Nothing else on the map has
+// that color.
+pub fn Reader.line_end(self, label: Writing) -> Spot? {
+  var blue = Set<(Int, Int)>()
+  for y in 0..@picture.height {
+    for x in 0..@picture.width {
+      if @picture.at(x, y).b > 0.85 and @picture.at(x, y).r < 0.6 { blue.add((x, y)) }
+    }
+  }
+
+  first = try blue.keys().min_by(((x, y)) => label.distance_to(middle_of(x, y)))
+  if label.distance_to(middle_of(first.0, first.1)) > 6.5 { return none }
+
+  var line: List<(Int, Int)> = [first], visited = 0
+  while visited < line.size {
+    (x, y) = line[visited]
+    for i in 0..9 {
+      neighbor = (x + i % 3 - 1, y + i / 3 - 1)
+      if blue.has(neighbor) { line.push_unique(neighbor) }
+    }
+
+    visited += 1
+  }
+
+  line.last().map(((x, y)) => middle_of(x, y))
+}
+
 // The pixels of the text's strokes and of the white beside them, which are the same on any
 // background. It stops short of where the next character could be.
 fn stencil_of(lettering: Lettering, start: Spot) -> List<Pixel> {
