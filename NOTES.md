@@ -13,6 +13,7 @@
 5. A louder cell is never in a lower band of the map.
 6. Sound never leaks through the joint where two barriers meet.
 7. A run never changes a file that has something in it and isn't a picture.
+8. Every source's or address's label is either clearly nearest its own symbol or joined to it.
 
 ## Other rules
 - A path through several barriers loses the largest of their losses in each band, and not their sum.
@@ -33,6 +34,10 @@
 - A cell is half a pixel wide, rounded up to whole decimeters.
 - The map's labels go to sources first, and then to addresses, barriers and contours. One that has no
   room is left out. Text is the same size on any map, so a greater `--size` makes room for more.
+- Two symbols overlap, and so count as one, if their middles are less than 10 pixels apart. One that's
+  off the map has no label, but other labels still keep their distance from it.
+- A label's line is straight, and may be of any length. The label goes at the first place that has
+  room, and keeps a little away from other symbols.
 - A barrier is named beside the middle of the part that's on the map, or farther along if there's no
   room there.
 - Names on the map lose their accents, and a character that the font lacks, such as ½, is one box.

@@ -52,6 +52,13 @@ that it won't overwrite, and 3 if the map or the table couldn't be written. A cl
 Lengths are in meters, with x to the east and y to the north. Every number has at most one decimal
 place. A scene needs one area and at least one source. Each entry or comment needs a line of its own.
 
+## The map's labels
+A source's or an address's label stands alone only if every other source and address is at least
+twice as far from its text as its own symbol is. Symbols that overlap count as one. Otherwise, or if
+there's no room beside the symbol, it's set farther out, and joined to it by a thin blue line. That
+line may cross barriers and contours, but no label, other symbol or other such line. A label that
+still has no room is left out.
+
 ## The model
 Sound falls off by 6 dB for each doubling of the distance. If the straight path crosses barriers,
 each band loses the largest of their losses. Sources then combine by power, band by band. The ground

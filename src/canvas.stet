@@ -15,6 +15,20 @@ pub fn Line.distance_to(self, spot: Spot) -> F64 {
   (offset - along * (offset.dot(along) / along.length_squared()).clamp(0, 1)).length()
 }
 
+// The least distance between two lines.
+pub fn Line.gap_to(self, other: Line) -> F64 {
+  if @separates_ends_of(other) and other.separates_ends_of(self) { return 0 }
+  min(
+    min(@distance_to(other.from), @distance_to(other.to)),
+    min(other.distance_to(@from), other.distance_to(@to)),
+  )
+}
+
+fn Line.separates_ends_of(self, other: Line) -> Bool {
+  along = @to - @from
+  along.cross(other.from - @from) * along.cross(other.to - @from) < 0
+}
+
 pub data Rectangle { top_left: Spot, bottom_right: Spot }
 
 pub fn Rectangle.around(center: Spot, size: Spot) -> Rectangle {
@@ -24,6 +38,15 @@ pub fn Rectangle.around(center: Spot, size: Spot) -> Rectangle {
 pub fn Rectangle.grown(self, margin: F64) -> Rectangle {
   extra = vec2(margin, margin)
   Rectangle { top_left: @top_left - extra, bottom_right: @bottom_right + extra }
+}
+
+pub fn Rectangle.widened(self, margin: F64) -> Rectangle {
+  extra = vec2(margin, 0)
+  Rectangle { top_left: @top_left - extra, bottom_right: @bottom_right + extra }
+}
+
+pub fn Rectangle.distance_to(self, spot: Spot) -> F64 {
+  (spot - spot.max(@top_left).min(@bottom_right)).length()
 }
 
 pub fn Rectangle.overlaps(self, other: Rectangle) -> Bool {

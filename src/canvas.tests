@@ -30,3 +30,11 @@ test "a stroke is solid in the middle and soft at the edge, however far away its
   expect (canvas.at(10, 6).r - 0.5).abs() < 0.01
   expect canvas.at(10, 5) == shading.white
 }
+
+test "lines that cross have no gap, and others are nearest at an end" {
+  level = Line { from: vec2(0.0, 0.0), to: vec2(10.0, 0.0) }
+  expect level.gap_to(Line { from: vec2(5.0, -9.0), to: vec2(6.0, 9.0) }) == 0
+  expect level.gap_to(Line { from: vec2(5.0, 2.0), to: vec2(6.0, 9.0) }) == 2
+  expect level.gap_to(Line { from: vec2(13.0, -9.0), to: vec2(13.0, 9.0) }) == 3
+  expect level.gap_to(Line { from: vec2(14.0, 0.0), to: vec2(20.0, 0.0) }) == 4
+}

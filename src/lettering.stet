@@ -10,6 +10,8 @@ const capital_height = 10.0
 const letter_gap = 2.5
 const space_width = 2.0
 const pen_radius = 0.76
+const ascent = 11.0
+const descent = 3.0
 
 const lines_per_curve = 6
 
@@ -80,15 +82,34 @@ pub fn Lettering.width(self) -> F64 {
   max(@glyphs.map(glyph => glyph.width + letter_gap).sum() - letter_gap, 0) * @scale()
 }
 
-// `start` is the left end of the baseline. `spread` thickens the strokes by that many pixels.
+// A box that holds all of the text's ink. Here and below, `start` is the left end of the baseline.
+pub fn Lettering.bounds(self, start: Spot) -> Rectangle {
+  Rectangle {
+    top_left: start + vec2(0.0, -ascent * @scale()),
+    bottom_right: start + vec2(@width(), descent * @scale()),
+  }.grown(pen_radius * @scale())
+}
+
+// How far a spot is from the middle of the nearest stroke.
+pub fn Lettering.distance_to(self, start: Spot, spot: Spot) -> F64 {
+  var nearest = F64.infinity(), offset = (spot - start) / @scale()
+  for glyph in @glyphs {
+    nearest = min(nearest, glyph.distance_to(offset))
+    offset.x -= glyph.width + letter_gap
+  }
+
+  nearest * @scale()
+}
+
+// `spread` thickens the strokes by that many pixels.
 pub fn Lettering.draw(self, edit canvas: Canvas, start: Spot, color: Rgb, spread: F64 = 0) {
   scale = @scale()
   radius = pen_radius * scale + spread
   var origin = start
   for glyph in @glyphs {
     bounds = Rectangle {
-      top_left: origin + vec2(0.0, -11.0) * scale,
-      bottom_right: origin + vec2(glyph.width, 3.0) * scale,
+      top_left: origin + vec2(0.0, -ascent) * scale,
+      bottom_right: origin + vec2(glyph.width, descent) * scale,
     }
 
     canvas.paint(bounds.grown(radius + 1), color, spot => {

@@ -24,14 +24,16 @@ pub fn draw(scene: Scene, view: View, contours: Contours) -> Canvas {
   barriers = scene.barriers.map(named => (named.kind, project_line(view, named.barrier.line)))
   addresses = scene.addresses.map(address => view.project(address.position))
   sources = scene.sources.map(named => view.project(named.source.position))
-  symbols.draw_barriers(edit canvas, barriers)
-  for spot in addresses { symbols.draw_address(edit canvas, spot) }
-  for spot in sources { symbols.draw_source(edit canvas, spot) }
 
   map_size = vec2(F64(view.width), F64(view.height))
   var labels = Labels(map_size, addresses + sources, barriers.map(((_, line)) => line))
   add_names(edit labels, scene, view)
   add_contour_numbers(edit labels, levels, contours)
+
+  symbols.draw_barriers(edit canvas, barriers)
+  for line in labels.leaders() { symbols.draw_leader(edit canvas, line) }
+  for spot in addresses { symbols.draw_address(edit canvas, spot) }
+  for spot in sources { symbols.draw_source(edit canvas, spot) }
   labels.draw(edit canvas)
   canvas
 }
@@ -42,13 +44,13 @@ fn project_line(view: View, line: Segment) -> Line {
 
 fn add_names(edit labels: Labels, scene: Scene, view: View) {
   for named in scene.sources {
-    _ = labels.add_beside(Lettering(named.name, name_height), view.project(named.source.position))
+    _ = labels.add_name(Lettering(named.name, name_height), view.project(named.source.position))
   }
 
   soundscape = scene.soundscape()
   for address in scene.addresses {
     text = "{address.name}: {to_tenths(soundscape.heard_at(address.position).level())}"
-    _ = labels.add_beside(Lettering(text, name_height), view.project(address.position))
+    _ = labels.add_name(Lettering(text, name_height), view.project(address.position))
   }
 
   // The segments of a bent barrier share a name, which is only written once.

@@ -78,8 +78,9 @@ pub fn Reader.has_beside(self, text: Str, font: Font, spot: Spot) -> Bool {
   max(gap.x, gap.y) < 13
 }
 
-// Whether a label can only be taken to name the symbol at `own`. Either a line leads there, or it has
-// no line and every other symbol is twice as far from its ink. Symbols that overlap count as one.
+// Whether a label can only be taken to name the symbol at `own`. Either a line leads there, or it
+// has no line and every other symbol is twice as far from its ink. Symbols that overlap count as
+// one.
 pub fn Reader.is_label_of(self, label: Writing, own: Spot, all_symbols: [Spot]) -> Bool {
   overlapping = all_symbols.filter(other => (other - own).length() < 10)
   if @line_end(label) is some(end) {

@@ -1,4 +1,4 @@
-// How barriers, sources and addresses look, on the map and in its key.
+// How barriers, sources, addresses and labels' leaders look, on the map and in its key.
 import shading { Rgb, srgb, white }
 import vectors { vec2 }
 import ./canvas { Canvas, Line, Rectangle, Spot }
@@ -23,6 +23,12 @@ pub fn draw_barriers(edit canvas: Canvas, barriers: [(BarrierKind, Line)]) {
   }
 }
 
+// Thin and bright blue, as no barrier, contour or band is.
+pub fn draw_leader(edit canvas: Canvas, line: Line) {
+  canvas.stroke(line, 1.5, white)
+  canvas.stroke(line, 0.75, srgb(0x0060ff))
+}
+
 // A bull's-eye.
 pub fn draw_source(edit canvas: Canvas, center: Spot) {
   for (radius, color) in [(7.0, white), (5.5, ink), (3.7, white), (2.2, ink)] {
@@ -44,3 +50,6 @@ pub fn draw_address(edit canvas: Canvas, center: Spot) {
 pub fn marker_bounds(center: Spot) -> Rectangle {
   Rectangle.around(center, vec2(marker_radius, marker_radius) * 2)
 }
+
+// A house is 10 pixels wide, and a bull's-eye is wider.
+pub fn markers_overlap(a: Spot, b: Spot) -> Bool { (a - b).length() < 10 }
