@@ -56,12 +56,15 @@ pub fn Rectangle.overlaps(self, other: Rectangle) -> Bool {
     and other.top_left.y < @bottom_right.y
 }
 
+pub fn Line.bounds(self) -> Rectangle {
+  Rectangle { top_left: @from.min(@to), bottom_right: @from.max(@to) }
+}
+
 // A line misses a rectangle that's beyond its ends, or wholly to one side of it.
 pub fn Line.touches(self, rectangle: Rectangle) -> Bool {
-  extent = Rectangle { top_left: @from.min(@to), bottom_right: @from.max(@to) }
   half_size = (rectangle.bottom_right - rectangle.top_left) / 2
   across = (@to - @from).perpendicular()
-  extent.overlaps(rectangle)
+  @bounds().overlaps(rectangle)
     and across.dot(rectangle.top_left + half_size - @from).abs() <= across.abs().dot(half_size)
 }
 

@@ -7,6 +7,7 @@ import shading { white }
 import vectors { vec2 }
 import ./canvas { Canvas, Line, Rectangle, Spot }
 import ./lettering { Lettering }
+import ./nearby { Nearby }
 import ./symbols
 
 // These are in pixels.
@@ -32,18 +33,24 @@ fn start_of(text: Lettering, center: Spot) -> Spot {
   (center + vec2(-text.width(), text.height) / 2).map(pixels => pixels.floor() + 0.5)
 }
 
-// Something that takes up room. A marker is a source's or an address's symbol.
-type Obstacle = marker(Spot) | label(Rectangle) | leader(Line)
-
+// A marker is a source's or an address's symbol. `taken` has the labels' bounds.
 pub type Labels {
   map_size: Spot,
   barriers: List<Line>,
-  obstacles: List<Obstacle>,
+  markers: Nearby<Spot> = Nearby(),
+  taken: Nearby<Rectangle> = Nearby(),
+  lines: Nearby<Line> = Nearby(),
   placed: List<Label> = [],
 }
 
 pub fn Labels.new(map_size: Spot, markers: [Spot], barriers: [Line]) -> Labels {
-  Labels { map_size, barriers, obstacles: markers.map(spot => Obstacle.marker(spot)) }
+  var labels = Labels { map_size, barriers }
+
+  // A block of flats has many addresses at one spot, which every search there would go through.
+  var spots = markers.sorted_by(spot => (spot.x, spot.y))
+  spots.dedup()
+  for spot in spots { labels.markers.add(spot, symbols.marker_bounds(spot)) }
+  labels
 }
 
 fn size_of(text: Lettering) -> Spot { vec2(text.width() + 2 * padding, text.height + 2 * padding) }
@@ -84,8 +91,9 @@ pub fn Labels.add_along(edit self, text: Lettering, line: Line) -> Bool {
 }
 
 fn Labels.place(edit self, take label: Label) {
-  @obstacles.push(:label(Rectangle.around(label.center, size_of(label.text))))
-  if label.leader is some(line) { @obstacles.push(:leader(line)) }
+  bounds = Rectangle.around(label.center, size_of(label.text))
+  @taken.add(bounds, bounds)
+  if label.leader is some(line) { @lines.add(line, line.bounds()) }
   @placed.push(label)
 }
 
@@ -110,11 +118,9 @@ fn Labels.standing_alone(self, text: Lettering, marker: Spot) -> Label? {
 // are measured to the box around the text, and its own to the middle of the nearest stroke.
 fn Labels.is_clearly_nearest(self, marker: Spot, text: Lettering, start: Spot) -> Bool {
   bounds = text.bounds(start)
-  reach = 2 * text.distance_to(start, marker)
-  not @obstacles.any(obstacle => {
-    obstacle is :marker(other)
-      and bounds.distance_to(other) < reach
-      and not symbols.markers_overlap(marker, other)
+  reach = 2 * (text.distance_to(start, marker) else return true)  // A blank can't mislead.
+  not @markers.any(bounds.grown(reach), other => {
+    bounds.distance_to(other) < reach and not symbols.markers_overlap(marker, other)
   })
 }
 
@@ -158,25 +164,27 @@ fn centers_beyond(tip: Spot, direction: Spot, size: Spot) -> List<Spot> {
 // Whether a label may go here. `clearance` keeps it away from markers, and from running on into a
 // label that's level with it.
 fn Labels.has_room(self, bounds: Rectangle, clearance: F64 = 0) -> Bool {
-  if not (@is_on_map(bounds.top_left) and @is_on_map(bounds.bottom_right)) { return false }
-
-  is_taken = @obstacles.any(obstacle => match obstacle {
-    :marker(spot) => symbols.marker_bounds(spot).overlaps(bounds.grown(clearance))
-    :label(other) => other.overlaps(bounds.widened(clearance))
-    :leader(line) => line.touches(bounds.grown(leader_clearance))
-  })
-
-  not is_taken and not @barriers.any(line => line.touches(bounds.grown(2)))
+  wide = bounds.widened(clearance)
+  grown = bounds.grown(clearance)
+  around = bounds.grown(leader_clearance)
+  @is_on_map(bounds.top_left)
+    and @is_on_map(bounds.bottom_right)
+    and not @taken.any(wide, other => other.overlaps(wide))
+    and not @markers.any(grown, spot => symbols.marker_bounds(spot).overlaps(grown))
+    and not @lines.any(around, line => line.touches(around))
+    and not @barriers.any(line => line.touches(bounds.grown(2)))
 }
 
 // Whether a leader from `marker` may run along this line. It may cross barriers.
 fn Labels.is_clear(self, line: Line, marker: Spot) -> Bool {
-  @is_on_map(line.to) and not @obstacles.any(obstacle => match obstacle {
-    :marker(other) => line.distance_to(other) < symbols.marker_radius + 2
-      and not symbols.markers_overlap(marker, other)
-    :label(bounds) => line.touches(bounds.grown(leader_clearance))
-    :leader(other) => line.gap_to(other) < leader_clearance
-  })
+  around = line.bounds().grown(leader_clearance)
+  @is_on_map(line.to)
+    and not @taken.any(around, bounds => line.touches(bounds.grown(leader_clearance)))
+    and not @lines.any(around, other => line.gap_to(other) < leader_clearance)
+    and not @markers.any(around, other => {
+      not symbols.markers_overlap(marker, other)
+        and line.distance_to(other) < symbols.marker_radius + 2
+    })
 }
 
 fn Labels.is_on_map(self, spot: Spot) -> Bool {

@@ -94,3 +94,10 @@ test "a leader crosses barriers, and goes as far as it has to" {
   expect labels.add_name(name, vec2(10.0, 50.0))
   expect labels.placed[0].center.x > 900 and labels.leaders().size == 1
 }
+
+test "a name that draws nothing has no leader" {
+  markers = [vec2(100.0, 50.0), vec2(100.0, 80.0)]
+  var labels = Labels(map_size, markers, [])
+  expect labels.add_name(Lettering("\u{301}", 10), markers[0])
+  expect labels.leaders().is_empty()
+}

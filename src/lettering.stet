@@ -90,15 +90,15 @@ pub fn Lettering.bounds(self, start: Spot) -> Rectangle {
   }.grown(pen_radius * @scale())
 }
 
-// How far a spot is from the middle of the nearest stroke.
-pub fn Lettering.distance_to(self, start: Spot, spot: Spot) -> F64 {
+// How far a spot is from the middle of the nearest stroke, or none if the text is blank.
+pub fn Lettering.distance_to(self, start: Spot, spot: Spot) -> F64? {
   var nearest = F64.infinity(), offset = (spot - start) / @scale()
   for glyph in @glyphs {
     nearest = min(nearest, glyph.distance_to(offset))
     offset.x -= glyph.width + letter_gap
   }
 
-  nearest * @scale()
+  if nearest == F64.infinity() { none } else { nearest * @scale() }
 }
 
 // `spread` thickens the strokes by that many pixels.

@@ -1,0 +1,34 @@
+// Things on the map, filed by the square tiles that they reach, so that a search on a crowded map
+// only looks at the few that are near.
+import ./canvas { Rectangle }
+
+const tile_side = 32.0  // pixels
+
+pub type Nearby<T> { tiles: Map<(Int, Int), List<T>> }
+
+pub fn Nearby.new<T>() -> Nearby<T> { Nearby { tiles: Map() } }
+
+pub fn Nearby.add<T: Plain>(edit self, thing: T, bounds: Rectangle) {
+  from thing
+
+  for y in tile_of(bounds.top_left.y)..=tile_of(bounds.bottom_right.y) {
+    for x in tile_of(bounds.top_left.x)..=tile_of(bounds.bottom_right.x) {
+      @tiles.get_or_insert((x, y), []).push(thing)
+    }
+  }
+}
+
+// Tries everything whose bounds meet these, and may try other things too.
+pub fn Nearby.any(self, bounds: Rectangle, is_wanted: fn(T) -> Bool) -> Bool {
+  for y in tile_of(bounds.top_left.y)..=tile_of(bounds.bottom_right.y) {
+    for x in tile_of(bounds.top_left.x)..=tile_of(bounds.bottom_right.x) {
+      if @tiles.get((x, y)) is some(things) and things.any(is_wanted) { return true }
+    }
+  }
+
+  false
+}
+
+fn tile_of(pixels: F64) -> Int {
+  (pixels / tile_side).floor().to_int() else panic("a scene's positions are bounded")
+}
