@@ -58,6 +58,50 @@ test "it says what's wrong with a scene, and where" with scenarios {
   })
 }
 
+test "a machine that's entered twice is a mistake at the later line" with scenarios {
+  with_tool(() => {
+    write_file(
+      "scene.txt",
+      """
+        area 0 0 200 120
+        source Generator: 50 50 7 84 82 77 73 70 67 62 55
+        address 4 Mill Lane: 120 50
+        # The second complaint
+        source   Generator : 51 50 7 84 82 77 73 70 67 62 55
+        """,
+    )
+    expect run_command("scene.txt map")
+      == refusal(1, "scene.txt:5: the name is already used by an earlier source")
+    expect read_file_bytes("map") is none
+  })
+}
+
+test "twin machines both count, and barriers and addresses may share a name" with scenarios {
+  with_tool(() => {
+    write_file(
+      "scene.txt",
+      """
+        area 0 0 200 120
+        source Generator 1: 50 50 7 84 82 77 73 70 67 62 55
+        source Generator 2: 50 50 7 84 82 77 73 70 67 62 55
+        wall Screen: 70 30 70 70 10
+        wall Screen: 90 30 90 70 10
+        wall Shed: 40 50 60 50 20
+        address Mill Lane: 120 50
+        address Mill Lane: 50 110
+        """,
+    )
+    expect run_command("scene.txt map --size 100") == CommandResult {
+      stdout: """
+        Address    dB(A)    63   125   250   500    1k    2k    4k    8k  Loudest source
+        Mill Lane   49.0  57.0  55.0  50.0  46.0  43.0  40.0  35.0  28.0  Generator 1 (46.0)
+        Mill Lane   60.3  68.3  66.3  61.3  57.3  54.3  51.3  46.3  39.3  Generator 1 (57.3)
+
+        """,
+    }
+  })
+}
+
 test "it saves the map as a PPM" with scenarios {
   with_tool(() => {
     expect run_command("yard map --size 120").exit_code == 0
