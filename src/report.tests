@@ -75,3 +75,42 @@ test "a name from two cells of a spreadsheet has a space between them" {
   )
   expect row == "12 Elm St 7.0 0.0 0.0 0.0 0.0 0.0 0.0 0.0 0.0 Bar 2 (7.0)"
 }
+
+// Each of these follows "Caf" in a name, and the table prints some of them alike.
+table Ending      | text: Str {
+  plain           | "e 2"
+  tab             | "e\t2"
+  direction_mark  | "\u{200e}e 2"
+  accent          | "é 2"
+  separate_accent | "e\u{301} 2"
+  control         | "e\u{1}2"
+  other_control   | "e\u{7f}2"
+  override        | "e\u{202e}2"
+  replacement     | "e\u{fffd}2"
+  capital         | "E 2"
+  other_accent    | "è 2"
+  two_spaces      | "e  2"
+  last_space      | "e 2 \u{200e}"
+}
+
+fn source_line(ending: Ending, x: Int) -> Text {
+  "source Caf{ending.text}: {x} 0  1  0 0 0 0 0 0 0 0"
+}
+
+// What a reader sees of the source's name. It's the same however its accents are encoded.
+fn shown(ending: Ending) -> Text {
+  unicode.nfd(address_table(scene.parse("area 0 0 9 9\n{source_line(ending, 0)}\naddress A: 1 0")))
+}
+
+test "a scene is refused at the first source that the table would print as an earlier one" (
+  endings: [Ending; 4],
+) {
+  lines = List.filled_by(4, i => source_line(endings[i], 100 * i))
+  text = "area 0 0 9 9\n{lines.join("\n")}\naddress Cafe 2: 1 0\nwall Cafe 2: 1 1 2 2  5"
+  tables = endings.map(shown)
+  if [1, 2, 3].first_where(i => tables[..i].has(tables[i])) is some(repeat) {
+    expect scene.parse(text) fails scene.Mistake { line_number: repeat + 2, .. }
+  } else {
+    expect scene.parse(text).sources.size == 4
+  }
+}

@@ -100,7 +100,17 @@ type Draft {
   addresses: List<Address> = [],
 }
 
+// A name as the table prints it before a level, with each accent encoded in one way.
+fn as_printed(name: Str) -> Text { unicode.nfc(unicode.format_table([["{name} ("]], [])) }
+
 pub fn parse(text: Str) -> Scene {
+  // No two sources have the same name, or names that are printed the same.
+  claim if succeeds {
+    every i, later in result.sources {
+      every earlier in result.sources[..i] { as_printed(earlier.name) != as_printed(later.name) }
+    }
+  }
+
   var draft = Draft {}
   with_single_breaks = text.trim_prefix("\u{feff}").replace("\r\n", "\n")
   for index, line in unicode.split_where(with_single_breaks, is_line_break) {
