@@ -1,8 +1,7 @@
 # Notes
 
 ## Open questions
-- **Should a source that's entered twice be refused?** Here it counts twice, and adds 3 dB with no
-  warning. That's right for twin machines, and wrong for two complaints about one machine.
+None.
 
 ## Rules that must always hold
 1. Sources together are never quieter than the loudest of them alone.
@@ -14,6 +13,7 @@
 6. Sound never leaks through the joint where two barriers meet.
 7. A run never changes a file that has something in it and isn't a picture.
 8. Every source's or address's label is either clearly nearest its own symbol or joined to it.
+9. No two sources in an accepted scene have the same name.
 
 ## Other rules
 - A path through several barriers loses the largest of their losses in each band, and not their sum.
@@ -31,6 +31,8 @@
 - A line of the scene may end with any of Unicode's line breaks, such as a lone CR.
 - A name may have colons, but the line is refused if one of them is followed by a whole entry's
   worth of numbers, as in `address Home: 52 84  # was: 5 8`.
+- Sources' names are compared as the table prints them. So a tab is a space, all other control
+  characters are alike, and an é is the same as an e with a separate accent. Two spaces aren't one.
 - A cell is half a pixel wide, rounded up to whole decimeters.
 - The map's labels go to sources first, and then to addresses, barriers and contours. One that has no
   room is left out. Text is the same size on any map, so a greater `--size` makes room for more.

@@ -52,6 +52,9 @@ that it won't overwrite, and 3 if the map or the table couldn't be written. A cl
 Lengths are in meters, with x to the east and y to the north. Every number has at most one decimal
 place. A scene needs one area and at least one source. Each entry or comment needs a line of its own.
 
+Each source needs a name of its own, so that one machine isn't counted twice. Capitals and accents
+count as differences. Give twin machines two names. Barriers and addresses may share any name.
+
 ## The map's labels
 A source's or an address's label stands alone only if every other source and address is at least
 twice as far from its text as its own symbol is. Symbols that overlap count as one. Otherwise, or if
@@ -103,6 +106,9 @@ proofs need is checked at run time, as the scene is read.
 scene's file. And if the system says that an ordinary file with something in it is there, it's proved
 that the map is only saved if that file's first line is `P6`. Another program could still change the
 file between the look and the save. That an older map does get replaced is only tested.
+
+**Names.** It's proved that no two sources of an accepted scene have the same name. That names are
+compared just as the table prints them, and that different ones are accepted, is only tested.
 
 **The rest is only tested:** reading the scene and the options, the table, the grid, and everything
 that's drawn. The tests read the picture back from its pixels. They look up each pixel's color in the

@@ -81,8 +81,8 @@ type WallEntries = List<WallEntry> where it.size <= 3
 
 fn scene_of(sources: [SourceEntry], walls: [WallEntry]) -> scene.Scene {
   var text = "area 0 0 20 4\n"
-  for source in sources {
-    text.add("source S: {source.x} {source.y} 1 {"{source.level} ".repeat(8)}\n")
+  for i, source in sources {
+    text.add("source S{i}: {source.x} {source.y} 1 {"{source.level} ".repeat(8)}\n")
   }
 
   for wall in walls {

@@ -76,6 +76,7 @@ pub table Problem   | message: Str {
   bad_loss          | "a loss has to be from 0 to 200 dB"
   empty_area        | "the area's west has to be less than its east, and its south than its north"
   pointlike_barrier | "the barrier's two ends are the same point"
+  source_name_used  | "the name is already used by an earlier source"
   second_title      | "there is already a title"
   second_area       | "there is already an area"
   no_area           | "there is no area line, to say what the map covers"
@@ -96,8 +97,17 @@ type Draft {
   title: Text? = none,
   area: Area? = none,
   sources: List<NamedSource> = [],
+  source_names: Set<Text> = Set(),  // as they're printed
   barriers: List<NamedBarrier> = [],
   addresses: List<Address> = [],
+}
+  claim every named in @sources { @source_names.has(as_printed(named.name)) }
+  claim have_distinct_names(@sources)
+
+spec fn have_distinct_names(sources: [NamedSource]) -> Bool {
+  every i, later in sources {
+    every earlier in sources[..i] { as_printed(earlier.name) != as_printed(later.name) }
+  }
 }
 
 // A name as the table prints it before a level, with each accent encoded in one way.
@@ -105,11 +115,7 @@ fn as_printed(name: Str) -> Text { unicode.nfc(unicode.format_table([["{name} ("
 
 pub fn parse(text: Str) -> Scene {
   // No two sources have the same name, or names that are printed the same.
-  claim if succeeds {
-    every i, later in result.sources {
-      every earlier in result.sources[..i] { as_printed(earlier.name) != as_printed(later.name) }
-    }
-  }
+  claim if succeeds { have_distinct_names(result.sources) }
 
   var draft = Draft {}
   with_single_breaks = text.trim_prefix("\u{feff}").replace("\r\n", "\n")
@@ -119,7 +125,7 @@ pub fn parse(text: Str) -> Scene {
     }
   }
 
-  Draft { title, area: given_area, sources, barriers, addresses } = take draft
+  Draft { title, area: given_area, sources, barriers, addresses, .. } = take draft
   area = given_area else fail Mistake { line_number: none, problem: :no_area }
   if sources.is_empty() { fail Mistake { line_number: none, problem: :no_source } }
   Scene { title, area, sources, barriers, addresses }
@@ -141,12 +147,20 @@ fn Draft.add_line(edit self, line: Str) {
       if @area is not none { fail Problem.second_area }
       @area = parse_area(rest)
     }
-    "source" => @sources.push(parse_source(rest))
+    "source" => @add_source(parse_source(rest))
     "wall" => @barriers.push(parse_barrier(:wall, rest))
     "berm" => @barriers.push(parse_barrier(:berm, rest))
     "address" => @addresses.push(parse_address(rest))
     else => fail Problem.unknown_keyword
   }
+}
+
+fn Draft.add_source(edit self, take named: NamedSource) {
+  printed = as_printed(named.name)
+  if @source_names.has(printed) { fail Problem.source_name_used }
+
+  @source_names.add(printed)
+  @sources.push(named)
 }
 
 fn parse_area(text: Str) -> Area {

@@ -84,7 +84,7 @@ test "a note after a line's numbers never takes their place" {
 
 const entries = [
   "source Pump: 1 2  3  80 80 80 80 80 80 80 80",
-  "source Bar: patio: -1.5 +2  3  1 2 3 4 5 6 7 -8.5",
+  "source Bar: garden: -1.5 +2  3  1 2 3 4 5 6 7 -8.5",
   "wall Fence: 0 0 5 5  10",
   "berm Bank 2:0 0 5 5  1 2 3 4 5 6 7 8",
   "address Home: 52 84",
