@@ -76,3 +76,8 @@ test "any character is spelled out or is one box, and only a digit is drawn with
 test "a ligature, a wide digit or a separate accent is drawn as plain text" {
   expect Lettering("ﬁrst ４ Cafe\u{301}…", 10) == Lettering("first 4 Cafe...", 10)
 }
+
+test "German and Danish names, quotes and everyday signs aren't boxes" {
+  text = each("Großmarkt “Nord” [draft]: 50% load @ night", "Søren’s generator", "Hauptstraße 4")
+  expect not Lettering(text, 10).glyphs.has(missing)
+}

@@ -102,6 +102,39 @@ test "twin machines both count, and barriers and addresses may share a name" wit
   })
 }
 
+test "names with other letters and signs are on the map, and in the table as written"
+    with scenarios {
+  with_tool(() => {
+    write_file("map", "")
+    write_file(
+      "scene.txt",
+      """
+        title Großmarkt “Nord” [draft]: 50% load @ night
+        area 0 0 200 120
+        source Søren’s generator: 50 50 7 84 82 77 73 70 67 62 55
+        address Hauptstraße 4: 120 80
+        address Flat 2E: 120 30
+        address Flat 2F: 150 55
+        """,
+    )
+    expect run_command("scene.txt map --size 500") == CommandResult {
+      stdout: """
+        Address        dB(A)    63   125   250   500    1k    2k    4k    8k  Loudest source
+        Hauptstraße 4   55.3  63.3  61.3  56.3  52.3  49.3  46.3  41.3  34.3  Søren’s generator (55.3)
+        Flat 2E         55.7  63.7  61.7  56.7  52.7  49.7  46.7  41.7  34.7  Søren’s generator (55.7)
+        Flat 2F         52.9  60.9  58.9  53.9  49.9  46.9  43.9  38.9  31.9  Søren’s generator (52.9)
+
+        """,
+    }
+
+    reader = Reader(saved_picture())
+    expect reader.find("Großmarkt “Nord” [draft]: 50% load @ night", :title).size == 1
+    expect reader.find("Søren’s generator", :name).size == 1
+    expect reader.find("Hauptstraße 4: 55.3", :name).size == 1
+    expect reader.find("Flat 2E", :name).size == 1 and reader.find("Flat 2F", :name).size == 1
+  })
+}
+
 test "it saves the map as a PPM" with scenarios {
   with_tool(() => {
     expect run_command("yard map --size 120").exit_code == 0
