@@ -1,6 +1,10 @@
-test "every letter and digit has a glyph of its own" {
-  characters = "0123456789ABCDEFGHIJKLMNOPQRSTUVWXYZabcdefghijklmnopqrstuvwxyz".char_list()
-  drawn = characters.map(c => font.get(c) else missing)
+// Printable ASCII but for the space, and the other characters that the map has to draw.
+fn drawable() -> List<Char> {
+  List.filled_by(94, i => Char(u8(33 + i))) + "’“”–—ßøæœłẞØÆŒŁ".char_list()
+}
+
+test "every character that has to be drawn has a glyph of its own" {
+  drawn = drawable().map(c => font.get(c) else missing)
   expect not drawn.has(missing)
   for glyph in drawn { expect drawn.count(other => other == glyph) == 1 }
 }
@@ -80,4 +84,8 @@ test "a ligature, a wide digit or a separate accent is drawn as plain text" {
 test "German and Danish names, quotes and everyday signs aren't boxes" {
   text = each("Großmarkt “Nord” [draft]: 50% load @ night", "Søren’s generator", "Hauptstraße 4")
   expect not Lettering(text, 10).glyphs.has(missing)
+}
+
+test "a sign that's struck through is a box, and not the sign that means its opposite" {
+  expect Lettering(each("≠", "≮", "≯"), 10).glyphs == [missing]
 }
