@@ -104,4 +104,50 @@ pub const outlines: List<(Char, Text)> = [
   (')', "0,11 ~4.4,4.2 0,-2.5"),
   ('#', "1.2,0 2.8,10; 4.4,0 6,10; 0,3.2 6.7,3.2; .5,6.8 7.2,6.8"),
   ('&', "7.6,0 2,6.6 ~0,10 3.2,10 ~6.6,9.6 3.8,6.4 1.4,4.6 ~-1.2,0 3,0 ~6.4,0 7.2,4.6"),
+  (
+    '$',
+    "6,8.2 ~5,9.3 3.2,9.3 ~.3,9.3 .3,7.3 ~.3,5.7 3.2,5.1 ~6.4,4.4 6.4,2.7 ~6.4,.6 3.2,.6 ~1,.6 0,1.8; 3.2,11 3.2,-1.4",
+  ),
+  (
+    '%',
+    "1.6,0 8.8,10; 1.9,5.4 ~0,5.4 0,7.7 ~0,10 1.9,10 ~3.8,10 3.8,7.7 ~3.8,5.4 1.9,5.4; 8.5,0 ~6.6,0 6.6,2.3 ~6.6,4.6 8.5,4.6 ~10.4,4.6 10.4,2.3 ~10.4,0 8.5,0",
+  ),
+  ('*', "2.8,10.4 2.8,4.6; 0,9 5.6,6; 0,6 5.6,9"),
+  ('<', "6,7.7 0,4.5 6,1.3"),
+  ('=', "0,6 6,6; 0,3 6,3"),
+  ('>', "0,7.7 6,4.5 0,1.3"),
+  (
+    '@',
+    "7.6,6 ~6.8,6.8 5.6,6.8 ~3,6.8 3,4 ~3,1.4 5.2,1.4 ~7.6,1.4 7.6,4; 7.6,6.8 7.6,3 ~7.6,1.4 9,1.4 ~11,1.4 11,4.6 ~11,10 5.6,10 ~0,10 0,4 ~0,-1.8 5.6,-1.8 ~7.2,-1.8 8.4,-1.3",
+  ),
+  ('[', "2.6,11 0,11 0,-2.5 2.6,-2.5"),
+  ('\\', "0,10.4 4,-1"),
+  (']', "0,11 2.6,11 2.6,-2.5 0,-2.5"),
+  ('^', "0,6 2.8,10 5.6,6"),
+  ('`', "0,10.6 2,8.4"),
+  ('{', "3.8,11 ~1.9,11 1.9,9 1.9,6.2 ~1.9,4.2 0,4.2 ~1.9,4.2 1.9,2.2 1.9,-.5 ~1.9,-2.5 3.8,-2.5"),
+  ('|', "0,11 0,-3"),
+  ('}', "0,11 ~1.9,11 1.9,9 1.9,6.2 ~1.9,4.2 3.8,4.2 ~1.9,4.2 1.9,2.2 1.9,-.5 ~1.9,-2.5 0,-2.5"),
+  ('~', "0,3.8 ~1.5,6.6 3.4,4.6 ~5.3,2.6 6.8,5.4"),
+  ('“', "1.2,10.4 ~0,9.4 0,7.6; 4,10.4 ~2.8,9.4 2.8,7.6"),
+  ('”', "1.2,10.4 ~1.2,8.6 0,7.6; 4,10.4 ~4,8.6 2.8,7.6"),
+  (
+    'ß',
+    "0,0 0,7.6 ~0,10.4 2.6,10.4 ~5,10.4 5,8.4 ~5,6.8 2.8,5.8 ~6.2,4.6 6.2,2.4 ~6.2,0 3.8,0 ~3,0 2.4,.3",
+  ),
+  ('ẞ', "0,0 0,6.8 ~0,10 3.2,10 6.8,10 3.6,5.8 ~7.4,5.6 7.4,2.8 ~7.4,0 4.6,0 ~3.5,0 2.7,.5"),
+  ('ø', "2.9,0 ~0,0 0,3.5 ~0,7 2.9,7 ~5.8,7 5.8,3.5 ~5.8,0 2.9,0; 0,-.9 5.8,7.9"),
+  ('Ø', "4.2,0 ~0,0 0,5 ~0,10 4.2,10 ~8.4,10 8.4,5 ~8.4,0 4.2,0; .2,-.7 8.2,10.7"),
+  (
+    'æ',
+    ".5,6.3 ~1.4,7 2.7,7 ~5,7 5,4.6 5,3.5; 5,4 ~0,4.2 0,1.9 ~0,0 2,0 ~4,0 5.2,2; 5,3.7 10.3,3.7 ~10.3,7 7.7,7 ~5,7 5,3.5 ~5,0 7.9,0 ~9.1,0 10,.7",
+  ),
+  ('Æ', "0,0 5,10 11.2,10; 5.8,10 5.8,0 11.2,0; 5.8,5.2 10.6,5.2; 1.6,3.2 5.8,3.2"),
+  (
+    'œ',
+    "2.8,0 ~0,0 0,3.5 ~0,7 2.8,7 ~5.5,7 5.5,3.5 ~5.5,0 2.8,0; 5.5,3.7 10.8,3.7 ~10.8,7 8.2,7 ~5.5,7 5.5,3.5 ~5.5,0 8.4,0 ~9.6,0 10.5,.7",
+  ),
+  ('Œ', "11.4,10 4.2,10 ~0,10 0,5 ~0,0 4.2,0 11.4,0; 6,10 6,0; 6,5.2 10.8,5.2"),
+  ('ł', "1.9,10.4 1.9,0; 0,4 3.8,6.8"),
+  ('Ł', "1.5,10 1.5,0 7.1,0; 0,3.8 4.6,6.8"),
 ]

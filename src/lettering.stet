@@ -74,7 +74,10 @@ fn spell(character: Char) -> List<Glyph> {
   if drawn.has(missing) { [missing] } else { drawn }
 }
 
-fn is_accent(c: Char) -> Bool { unicode.category(c).label.starts_with("M") }
+// The slash of a ≠ is a mark too, but dropping it would reverse the meaning.
+fn is_accent(c: Char) -> Bool {
+  unicode.category(c).label.starts_with("M") and c != '\u{338}'
+}
 
 fn Lettering.scale(self) -> F64 { @height / capital_height }
 
