@@ -115,8 +115,8 @@ compared just as the table prints them, and that different ones are accepted, is
 **The rest is only tested:** reading the scene and the options, the table, the grid, and everything
 that's drawn. The tests read the picture back from its pixels. They look up each pixel's color in the
 legend, and compare that, the contours' numbers and the addresses' labels with a calculation on
-paper. They read with the program's own font, and check the shapes of its digits, but not of its
-letters.
+paper. They measure how near each label is to every symbol, or follow its line. They read with the
+program's own font, so each of its characters is also compared with a picture that was checked by eye.
 
 The map smooths the cells' levels over a few pixels, or over a few decimeters if that's more. So right
 at a source, a wall or the edge of its shadow, go by the table.
