@@ -1,7 +1,8 @@
 # Notes
 
 ## Open questions
-None.
+- **Should the map draw ‘ and „ too?** "Curly double quotes" is read as “ and ”, so these two stay
+  boxes, though ‘quoted’ and German „quoted“ names use them.
 
 ## Rules that must always hold
 1. Sources together are never quieter than the loudest of them alone.
@@ -42,7 +43,7 @@ None.
   room, and keeps a little away from other symbols.
 - A barrier is named beside the middle of the part that's on the map, or farther along if there's no
   room there.
-- Names on the map lose their accents, and a character that the font lacks, such as ½, is one box.
+- Names on the map lose their accents, and a character that the font lacks, such as ½ or ≠, is one box.
   The table has them as they were written, but with a space for a tab, and U+FFFD for any other
   control character.
 - A file is a picture if it begins with `P6` and then an LF or its end. A CR or a space there makes
