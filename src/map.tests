@@ -241,16 +241,16 @@ test "however sources and addresses crowd, each label is clearly nearest its own
   names = ["Inn", "Old Mill", "Q", "Bakery", "The dairy", "7 Elm"]
 
   // The crowd is in the open, or runs off the map's corner.
-  (west, south) = each((40, 20), (-5, -5))
+  (west, south) = each((30, 10), (-5, -5))
   entries = List.filled_by(6, i => {
     entry = "{names[i]}: {west + crowd[i].east} {south + crowd[i].north}"
     if crowd[i].is_source { "source {entry}  1  0 0 0 0 0 0 0 0" } else { "address {entry}" }
   })
 
   site =
-    scene.parse("area 0 0 120 80\nsource Far: -900 0  1  0 0 0 0 0 0 0 0\n{entries.join("\n")}")
-  reader = Reader(draw(site, View(site.area, 360), contours))
-  spots = crowd.map(one => vec2(F64(west + one.east), F64(80 - south - one.north)) * 3)
+    scene.parse("area 0 0 100 60\nsource Far: -900 0  1  0 0 0 0 0 0 0 0\n{entries.join("\n")}")
+  reader = Reader(draw(site, View(site.area, 300), contours))
+  spots = crowd.map(one => vec2(F64(west + one.east), F64(60 - south - one.north)) * 3)
   for i, neighbor in crowd {
     heard = site.soundscape()
       .heard_at(geometry.Point { x: 10 * (west + neighbor.east), y: 10 * (south + neighbor.north) })
