@@ -1,8 +1,7 @@
 # Notes
 
 ## Open questions
-- **Should the map draw ‘ and „ too?** "Curly double quotes" is read as “ and ”, so these two stay
-  boxes, though ‘quoted’ and German „quoted“ names use them.
+None.
 
 ## Rules that must always hold
 1. Sources together are never quieter than the loudest of them alone.
@@ -14,7 +13,10 @@
 6. Sound never leaks through the joint where two barriers meet.
 7. A run never changes a file that has something in it and isn't a picture.
 8. Every source's or address's label is either clearly nearest its own symbol or joined to it.
-9. No two sources in an accepted scene have the same name.
+9. No two sources in an accepted scene have the same name. Nor do two limits.
+10. With every source lowered by its printed cut, no address is over in any band.
+11. No single cut could be 0.1 dB less without putting an address over.
+12. Limits and zones never change a level.
 
 ## Other rules
 - A path through several barriers loses the largest of their losses in each band, and not their sum.
@@ -31,12 +33,26 @@
   100,000 km of the origin on each axis. A barrier's ends have to differ.
 - A line of the scene may end with any of Unicode's line breaks, such as a lone CR.
 - A name may have colons, but the line is refused if one of them is followed by a whole entry's
-  worth of numbers, as in `address Home: 52 84  # was: 5 8`.
-- Sources' names are compared as the table prints them. So a tab is a space, all other control
-  characters are alike, and an é is the same as an e with a separate accent. Two spaces aren't one.
+  worth of numbers, as in `address Home: 52 84  # was: 5 8`. In a limit's name, a time such as 7:00,
+  22:00 or 22:00:30 isn't a number. Nor are its minutes taken for a figure that was left out, so
+  `limit Homes 22:00-07:00` is refused, and `limit Zone 2:45` needs a space after its colon.
+- Sources' and limits' names are compared as the table prints them, and that's how a zone finds its
+  limit. So a tab is a space, all other control characters are alike, and an é is the same as an e
+  with a separate accent. Two spaces aren't one.
+- A zone may come before its limit. One with an unknown limit is reported ahead of a second limit
+  without a zone, since one misspelling causes both.
+- A zone whose corners are all in line is accepted, and covers just its edges.
+- Inside a zone, the limit without a zone doesn't apply even in an octave that the zone leaves open.
+- In working out the cuts, each source's own level is rounded too, so two that round alike tie.
+- A cut may take a source below the -100 dB that a scene can give.
 - A cell is half a pixel wide, rounded up to whole decimeters.
-- The map's labels go to sources first, and then to addresses, barriers and contours. One that has no
-  room is left out. Text is the same size on any map, so a greater `--size` makes room for more.
+- The map's labels go to sources first, and then to addresses that are over, other addresses, zones,
+  barriers and contours. One that has no room is left out. Text is the same size on any map, so a
+  greater `--size` makes room for more.
+- A zone's label is one level line, wholly inside it. It keeps out of other zones where it can.
+- Labels and barriers may cover a zone's outline, as they do a contour.
+- Hatching goes by the verdict that an address would get at the nearest decimeter, with no smoothing.
+  Its lines are 8 pixels apart, so a smaller patch may have none.
 - Two symbols overlap, and so count as one, if their middles are less than 10 pixels apart. One that's
   off the map has no label, but other labels still keep their distance from it.
 - A label's line is straight, and may be of any length. The label goes at the first place that has
