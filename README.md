@@ -62,7 +62,7 @@ there's no room beside the symbol, it's set farther out, and joined to it by a t
 line may cross barriers and contours, but no label, other symbol or other such line. A label that
 still has no room is left out.
 
-The map's font has all of printable ASCII, ’ “ ” – —, and ß, ø, æ, œ and ł with their capitals.
+The map's font has all of printable ASCII, ‘ ’ “ ” „ – —, and ß, ø, æ, œ and ł with their capitals.
 
 ## The model
 Sound falls off by 6 dB for each doubling of the distance. If the straight path crosses barriers,

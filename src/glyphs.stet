@@ -92,6 +92,7 @@ pub const outlines: List<(Char, Text)> = [
   ('!', "0,10 0,3.2; 0,0 0,.4"),
   ('?', "0,9 ~.9,10 2.5,10 ~5,10 5,7.8 ~5,6.5 3.6,5.6 ~2.3,4.8 2.3,3.2; 2.3,0 2.3,.4"),
   ('\'', "0,10.4 0,7.6"),
+  ('‘', "1.8,10.4 ~0,9.6 0,7.6"),
   ('’', ".6,10.4 0,7.6"),
   ('"', "0,10.4 0,7.6; 2.3,10.4 2.3,7.6"),
   ('-', "0,4 3.6,4"),
@@ -131,6 +132,7 @@ pub const outlines: List<(Char, Text)> = [
   ('~', "0,3.8 ~1.5,6.6 3.4,4.6 ~5.3,2.6 6.8,5.4"),
   ('“', "1.2,10.4 ~0,9.4 0,7.6; 4,10.4 ~2.8,9.4 2.8,7.6"),
   ('”', "1.2,10.4 ~1.2,8.6 0,7.6; 4,10.4 ~4,8.6 2.8,7.6"),
+  ('„', "1.2,1 ~1.2,-.8 0,-1.8; 4,1 ~4,-.8 2.8,-1.8"),
   (
     'ß',
     "0,0 0,7.6 ~0,10.4 2.6,10.4 ~5,10.4 5,8.4 ~5,6.8 2.8,5.8 ~6.2,4.6 6.2,2.4 ~6.2,0 3.8,0 ~3,0 2.4,.3",

@@ -159,6 +159,25 @@ const specimens: List<(Text, Text)> = [
       """,
   ),
   (
+    "‘a’ „b“ 'c'",
+    """
+        #         #             #        #  #      #         #
+       ##         ##            #       ## ##      #         #
+      ##          #             #       #  #       #         #
+      #           #             #       # ##       #         #
+      #    #####  #             #####   #  #       #   ####  #
+           #  ##                ##  ##                ##  ##
+               ##               #    #               ##
+           ######               #    ##              ##
+          ###  ##               #    ##              ##
+          ##   ##               #    #               ##
+          ##  ###         ## ## ##  ##                ##  ##
+           ######         ## ## #####                  ####
+                          # ##
+                         ## ##
+      """,
+  ),
+  (
     "0123456789",
     """
 

@@ -1,6 +1,6 @@
 // Printable ASCII but for the space, and the other characters that the map has to draw.
 fn drawable() -> List<Char> {
-  List.filled_by(94, i => Char(u8(33 + i))) + "’“”–—ßøæœłẞØÆŒŁ".char_list()
+  List.filled_by(94, i => Char(u8(33 + i))) + "‘’“”„–—ßøæœłẞØÆŒŁ".char_list()
 }
 
 test "every character that has to be drawn has a glyph of its own" {
