@@ -11,6 +11,9 @@ pub data Point { x: Coordinate, y: Coordinate }
 
 pub data Segment { start: Point, end: Point }
 
+// Its sides join each corner to the next, and the last to the first. They may cross.
+pub data Polygon { corners: List<Point> } where corners.size >= 3
+
 // A rectangle, with its edges.
 pub data Bounds { west: Coordinate, south: Coordinate, east: Coordinate, north: Coordinate }
 
@@ -78,6 +81,30 @@ fn Bounds.reaches_left_of(self, from: Point, to: Point) -> Bool {
   }
 
   turn(from, to, leftmost) >= 0
+}
+
+pub fn Polygon.sides(self) -> List<Segment> {
+  List.filled_by(@corners.size, i => {
+    Segment { start: @corners[i], end: @corners[(i + 1) % @corners.size] }
+  })
+}
+
+// Whether a point is on a side, or a ray to the east from it passes an odd number of them.
+pub fn Polygon.has(self, point: Point) -> Bool {
+  var is_inside = false, start = @corners[@corners.size - 1]
+  for end in @corners {
+    (south, north) = if start.y < end.y { (start, end) } else { (end, start) }
+    start = end
+    if point.y < south.y or point.y > north.y { continue }
+
+    side = turn(south, north, point)
+    if side == 0 and min(south.x, north.x) <= point.x <= max(south.x, north.x) { return true }
+
+    // A side's north end is left out, so that a ray through a corner is counted once.
+    if side > 0 and point.y < north.y { is_inside = not is_inside }
+  }
+
+  is_inside
 }
 
 pub proof fn no_crossing_is_ruled_out(from: Point, to: Point, bounds: Bounds, barrier: Segment) {

@@ -86,3 +86,29 @@ test "no path gets out of a closed ring of barriers, whatever its shape" (ring: 
     for to in outside { expect sides.any(side => crosses(from, to, side)) }
   }
 }
+
+test "a polygon has its sides and what they enclose, whichever way its corners go" (ring: Ring) {
+  corners = ring.map(((x, y)) => point(x, y))
+  polygon = Polygon { corners: each(corners, corners.reversed()) }
+
+  // With x and y swapped, the model's ray goes north, and so meets other corners than the code's.
+  swapped = Polygon { corners: ring.map(((x, y)) => point(y, x)) }.sides()
+  for place in List.filled_by(225, i => point(i % 15 - 7, i / 15 - 7)) {
+    expect polygon.has(place) == (is_enclosed(point(place.y, place.x), swapped) else true)
+  }
+}
+
+test "the middle of a five-pointed star is outside it, and its points are inside" {
+  star = Polygon {
+    corners: [point(0, 10), point(6, -8), point(-10, 3), point(10, 3), point(-6, -8)],
+  }
+
+  expect [0, 3, 6, 10, 11].map(y => star.has(point(0, y))) == [false, true, true, true, false]
+}
+
+test "a polygon may reach the farthest corners" {
+  far = max_coordinate
+  half = Polygon { corners: [point(-far, -far), point(far, -far), point(far, far)] }
+  expect half.has(point(far, -far)) and half.has(point(7, 7)) and half.has(point(7, 6))
+  expect not half.has(point(-far, far)) and not half.has(point(7, 8))
+}

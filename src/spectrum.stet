@@ -7,6 +7,15 @@ pub const octave_names: [Str; octave_count] = ["63", "125", "250", "500", "1k", 
 // Levels are entered and reported in tenths of a decibel.
 pub type Decibels = Decimal(1)
 
+// What a limit may have a figure for: the A-weighted total, and then each unweighted octave.
+pub const band_count = 1 + octave_count
+pub type Band = Int where 0 <= it < band_count
+pub const overall: Band = 0
+
+pub fn band_name(band: Band) -> Str {
+  if band == overall { "dB(A)" } else { octave_names[band - 1] }
+}
+
 // A power for each octave, relative to the power at 0 dB. It never holds decibels, so `+` combines
 // two sounds by power, band by band. It can also hold the share of each octave that passes through
 // something, and then `*` applies that filter.
@@ -68,6 +77,10 @@ fn sum_of(octaves: [F64; octave_count]) -> F64 {
 
 // The overall level, in dB(A).
 pub fn Spectrum.level(self) -> F64 { decibels(@weighted_power()) }
+
+pub fn Spectrum.printed_level(self, band: Band) -> Decibels {
+  to_tenths(if band == overall { @level() } else { decibels(@octaves[band - 1]) })
+}
 
 pub fn decibels(power: F64) -> F64 { 10 * power.log10() }
 
