@@ -50,8 +50,10 @@ test "it prints the level at each address" with scenarios {
 
 test "it says what's wrong with a scene, and where" with scenarios {
   with_tool(() => {
-    expect run_command("typo map")
-      == refusal(1, "typo:2: a line begins with title, area, source, wall, berm or address")
+    expect run_command("typo map") == refusal(
+      1,
+      "typo:2: a line begins with title, area, source, wall, berm, address, limit or zone",
+    )
     expect run_command("empty map")
       == refusal(1, "empty: there is no area line, to say what the map covers")
     expect run_command("missing map") == refusal(2, "\"missing\": no such file or folder")

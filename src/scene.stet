@@ -1,8 +1,9 @@
-// Reads the officer's file, which has a line for each source, barrier and address. README.md gives
-// the format.
+// Reads the officer's file, which has a line for each source, barrier, address, limit and zone.
+// README.md gives the format.
 import unicode
 import ./acoustics { Barrier, Distance, Level, Loss, Source }
-import ./geometry { Coordinate, Point, Segment }
+import ./geometry { Coordinate, Point, Polygon, Segment }
+import ./ordinance { Figure, Limit, Ordinance }
 import ./spectrum { Decibels, Spectrum, octave_count }
 
 pub data Area { southwest: Point, northeast: Point }
@@ -24,6 +25,7 @@ pub data Scene {
   sources: List<NamedSource>,
   barriers: List<NamedBarrier>,
   addresses: List<Address>,
+  ordinance: Ordinance = Ordinance {},
 } where sources.size > 0
 
 // The parts of a scene that decide its levels.
@@ -62,7 +64,7 @@ pub fn Soundscape.each_level_at(self, listener: Point) -> List<F64> {
 }
 
 pub table Problem   | message: Str {
-  unknown_keyword   | "a line begins with title, area, source, wall, berm or address"
+  unknown_keyword   | "a line begins with title, area, source, wall, berm, address, limit or zone"
   no_name           | "expected a name, a colon and then the numbers"
   numbers_twice     | "two colons are followed by numbers: give each entry or comment its own line"
   bad_number        | "expected a number with at most one decimal place"
@@ -70,13 +72,19 @@ pub table Problem   | message: Str {
   source_numbers    | "a source has 11 numbers: x, y, the reference distance and 8 levels"
   barrier_numbers   | "a barrier has the x and y of each end, and then 1 loss or 8"
   address_numbers   | "an address has 2 numbers: x and y"
+  limit_numbers     | "a limit has a figure in dB(A), and may then have 8 more, each a number or -"
+  zone_numbers      | "a zone has the x and y of each of 3 or more corners"
   far_position      | "a position has to be within 100,000 km of the origin"
   bad_distance      | "the reference distance has to be from 0.1 m to 100,000 km"
   bad_level         | "a level has to be from -100 to 200 dB"
   bad_loss          | "a loss has to be from 0 to 200 dB"
+  bad_figure        | "a limit's figure has to be from 0 to 200 dB"
   empty_area        | "the area's west has to be less than its east, and its south than its north"
   pointlike_barrier | "the barrier's two ends are the same point"
   source_name_used  | "the name is already used by an earlier source"
+  limit_name_used   | "the name is already used by an earlier limit"
+  unknown_limit     | "there is no limit with the zone's name"
+  second_unzoned    | "this limit has no zone, and nor has an earlier one"
   second_title      | "there is already a title"
   second_area       | "there is already an area"
   no_area           | "there is no area line, to say what the map covers"
@@ -92,6 +100,10 @@ type Number = Decimal(1)
 const number_marks = ascii_set("+-.")
 const ordinal_endings: List<Text> = ["st", "nd", "rd", "th"]
 
+// A zone may come before its limit, so their mistakes are only found once every line is read.
+data LimitEntry { limit: Limit, line_number: Int }
+data ZoneEntry { limit_name: Text, zone: Polygon, line_number: Int }
+
 // What has been read so far.
 type Draft {
   title: Text? = none,
@@ -100,6 +112,8 @@ type Draft {
   source_names: Set<Text> = Set(),  // as they're printed
   barriers: List<NamedBarrier> = [],
   addresses: List<Address> = [],
+  limits: Map<Text, LimitEntry> = Map(),  // by their names as they're printed
+  zones: List<ZoneEntry> = [],
 }
   claim every named in @sources { @source_names.has(as_printed(named.name)) }
   claim have_distinct_names(@sources)
@@ -120,21 +134,37 @@ pub fn parse(text: Str) -> Scene {
   var draft = Draft {}
   with_single_breaks = text.trim_prefix("\u{feff}").replace("\r\n", "\n")
   for index, line in unicode.split_where(with_single_breaks, is_line_break) {
-    draft.add_line(unicode.trim(line)) catch problem {
+    draft.add_line(unicode.trim(line), index + 1) catch problem {
       fail Mistake { line_number: index + 1, problem }
     }
   }
 
-  Draft { title, area: given_area, sources, barriers, addresses, .. } = take draft
+  Draft { title, area: given_area, sources, barriers, addresses, limits, zones, .. } = take draft
+  ordinance = join_zones(limits, zones)
   area = given_area else fail Mistake { line_number: none, problem: :no_area }
   if sources.is_empty() { fail Mistake { line_number: none, problem: :no_source } }
-  Scene { title, area, sources, barriers, addresses }
+  Scene { title, area, sources, barriers, addresses, ordinance }
+}
+
+fn join_zones(take limits: Map<Text, LimitEntry>, zones: [ZoneEntry]) -> Ordinance {
+  for entry in zones {
+    edit named = limits.get(as_printed(entry.limit_name))
+      else fail Mistake { line_number: entry.line_number, problem: :unknown_limit }
+    named.limit.zones.push(entry.zone)
+  }
+
+  entries = limits.values()
+  if entries.filter(entry => entry.limit.zones.is_empty()) is [_, second, ..] {
+    fail Mistake { line_number: second.line_number, problem: :second_unzoned }
+  }
+
+  Ordinance { limits: entries.map(entry => entry.limit) }
 }
 
 // Pasted text may have any of these, and an entry mustn't be lost in the comment that's above it.
 fn is_line_break(c: Char) -> Bool { c is '\n'..='\r' | '\u{85}' | '\u{2028}' | '\u{2029}' }
 
-fn Draft.add_line(edit self, line: Str) {
+fn Draft.add_line(edit self, line: Str, line_number: Int) {
   if line.is_empty() or line.starts_with("#") { return }
 
   (keyword, rest) = unicode.split_prefix_where(line, c => not c.is_space())
@@ -151,6 +181,8 @@ fn Draft.add_line(edit self, line: Str) {
     "wall" => @barriers.push(parse_barrier(:wall, rest))
     "berm" => @barriers.push(parse_barrier(:berm, rest))
     "address" => @addresses.push(parse_address(rest))
+    "limit" => @add_limit(parse_limit(rest), line_number)
+    "zone" => @zones.push(parse_zone(rest, line_number))
     else => fail Problem.unknown_keyword
   }
 }
@@ -161,6 +193,13 @@ fn Draft.add_source(edit self, take named: NamedSource) {
 
   @source_names.add(printed)
   @sources.push(named)
+}
+
+fn Draft.add_limit(edit self, take limit: Limit, line_number: Int) {
+  printed = as_printed(limit.name)
+  if @limits.has(printed) { fail Problem.limit_name_used }
+
+  @limits[printed] = LimitEntry { limit, line_number }
 }
 
 fn parse_area(text: Str) -> Area {
@@ -207,17 +246,79 @@ fn parse_address(text: Str) -> Address {
   Address { name, position: to_point(x, y) }
 }
 
-// Reads "NAME: NUMBERS". The name may have colons of its own, unless the entry could have ended
-// after one of them. Then the rest is a note or another entry, whose numbers mustn't be used.
+fn parse_limit(text: Str) -> Limit {
+  (name, after) = split_name(text)
+  masked = without_times(text)
+  (masked_name, masked_after) = split_name(masked)
+
+  // Otherwise "Night: 22:00-07:00", with its figure left out, would be a limit of 0 dB.
+  if masked_after != after { fail Problem.no_name }
+  if could_end_in(masked_name, fewest_numbers: 1) { fail Problem.numbers_twice }
+
+  words = unicode.words(after)
+  if words.size != 1 and words.size != 1 + octave_count { fail Problem.limit_numbers }
+
+  var limit = Limit { name, total: parse_figure(words[0]), octaves: [none; octave_count] }
+  for octave, word in words[1..] {
+    if word != "-" { limit.octaves[octave] = parse_figure(word) }
+  }
+
+  limit
+}
+
+fn parse_figure(word: Str) -> Figure {
+  number = Number.read(word) else fail Problem.bad_number
+  Figure.of(Decibels.units(number.units)) else fail Problem.bad_figure
+}
+
+fn parse_zone(text: Str, line_number: Int) -> ZoneEntry {
+  (limit_name, numbers) = parse_named(text, fewest_numbers: 6)
+  if numbers.size < 6 or numbers.size % 2 != 0 { fail Problem.zone_numbers }
+
+  corners = numbers.chunks(2).map(pair => to_point(pair[0], pair[1]))
+  ZoneEntry { limit_name, zone: Polygon { corners }, line_number }
+}
+
+// Reads "NAME: NUMBERS".
 fn parse_named(text: Str, fewest_numbers: Int) -> (Text, List<Number>) {
+  (name, after) = split_name(text)
+  if could_end_in(name, fewest_numbers) { fail Problem.numbers_twice }
+
+  (name, parse_numbers(after))
+}
+
+// The name, and what follows the last colon.
+fn split_name(text: Str) -> (Text, Str) {
   (before, some(after)) = text.cut_last(':') else fail Problem.no_name
   name = unicode.trim(before)
   if name.is_empty() { fail Problem.no_name }
-  if name.split(':').list()[1..].any(part => count_leading_numbers(part) >= fewest_numbers) {
-    fail Problem.numbers_twice
+
+  (name.replace("\t", " "), after)
+}
+
+// A name may have colons of its own, unless the entry could have ended after one of them. Then the
+// rest is a note or another entry, whose numbers mustn't be used.
+fn could_end_in(name: Str, fewest_numbers: Int) -> Bool {
+  name.split(':').list()[1..].any(part => count_leading_numbers(part) >= fewest_numbers)
+}
+
+// Puts a word in place of each time of day, so that neither its colons nor its digits count.
+fn without_times(text: Str) -> Text {
+  parts = text.split(':').list()
+  var masked: Text = parts[0], follows_time = false
+  for i in 1..parts.size {
+    (before, hours) = unicode.split_suffix_where(masked, c => c.is_digit())
+    (digits, after) = unicode.split_prefix_where(parts[i], c => c.is_digit())
+    is_sixtieths = digits.size == 2 and digits < "60" and not (after.bytes is ['.', '0'..='9', ..])
+    is_hours = hours.to_int() is some(0..=24) and not (before.bytes is [.., 'A'..='Z' | 'a'..='z'])
+
+    // What follows the last colon is a figure, and not seconds.
+    is_time = is_sixtieths and (is_hours or (follows_time and i < parts.size - 1))
+    masked = if is_time { "{before}time{after}" } else { "{masked}:{parts[i]}" }
+    follows_time = is_time and after.is_empty()
   }
 
-  (name.replace("\t", " "), parse_numbers(after))
+  masked
 }
 
 // The last number may run straight into other text, as in "84#", though "5th" is a word.

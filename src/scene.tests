@@ -55,6 +55,18 @@ test "each mistake is reported with its line" {
     ("wall A: 0 0 1 1 -0.1", :bad_loss),
     ("wall A: 0 0 1 1 200.1", :bad_loss),
     ("wall A: 1 1 1 1 5", :pointlike_barrier),
+    ("limit A:", :limit_numbers),
+    ("limit A: 45 62 55", :limit_numbers),
+    ("limit A: 45 - - - - - - - - -", :limit_numbers),
+    ("limit A: -", :bad_number),
+    ("limit A: - 62 - - - - - - -", :bad_number),
+    ("limit A: 45.25", :bad_number),
+    ("limit A: -0.1", :bad_figure),
+    ("limit A: 45 - - - - - - - 200.1", :bad_figure),
+    ("zone A: 0 0 1 1", :zone_numbers),
+    ("zone A: 0 0 1 1 2 0 3", :zone_numbers),
+    ("zone A: 0 0 1 1 2 100000000.1", :far_position),
+    ("zone A: 0 0 1 1 2 0", :unknown_limit),
   ]
   for (line, expected) in cases {
     expect parse("# first\n{line}") fails Mistake { line_number: 2, problem: expected }
@@ -89,17 +101,21 @@ const entries = [
   "berm Bank 2:0 0 5 5  1 2 3 4 5 6 7 8",
   "address Home: 52 84",
   "address Flat 2: rear: -.5 .5",
+  "limit Homes 22:00-07:00: 45",
+  "limit R1:45 62 55 - - - - - -",
+  "zone Shops: 0 0 9 0 9 9",
 ]
 
 // The second entry stands for a note that looks like one, or a line that was joined to the first.
 test "nothing that follows an entry on its line changes what was entered" (note: Text) {
   gap = each("", " ", "\t", "#", "  # ", ", ", "; ", " (", "-- ")
   aside = note.char_list().filter(c => not c.is_space()).map(c => "{c}").join("")
+  start = "{sample}\nlimit Shops: 60\nzone Shops: 1 1 2 2 3 1"
   for entry in entries {
-    alone = parse("{sample}\n{entry}")
+    alone = parse("{start}\n{entry}")
     for second in entries {
       for tail in ["{gap}{second}", "{gap}was {aside} {second}"] {
-        read: Scene? = parse("{sample}\n{entry}{tail}") catch _ { none }
+        read: Scene? = parse("{start}\n{entry}{tail}") catch _ { none }
         expect read is none or read == alone
       }
     }
@@ -136,4 +152,63 @@ test "whatever ends each line, a scene reads the same" (endings: [Ending; 8]) {
   text = List.filled_by(8, i => " {sample.lines()[i]}{endings[i].text}").join("")
   expect parse(text) == parse(sample)
   expect parse("{text}tree") fails Mistake { line_number: 9, problem: :unknown_keyword }
+}
+
+test "a limit has its figures and its zones, which may come before it" {
+  site = parse("""
+    zone Cafe\u{301}\tRow: 0 0  1 0  1 1.5
+    limit Homes: 0  200 55.5 - - - - - 0
+    {sample}
+    limit Café Row: 60
+    zone Café Row: 5 5  6 5  6 6  5 6
+    """)
+  zones = [
+    Polygon { corners: [point(0, 0), point(10, 0), point(10, 15)] },
+    Polygon { corners: [point(50, 50), point(60, 50), point(60, 60), point(50, 60)] },
+  ]
+  expect site.ordinance.limits == [
+    Limit { name: "Homes", total: 0, octaves: [200, 55.5, none, none, none, none, none, 0] },
+    Limit { name: "Café Row", total: 60, octaves: [none; octave_count], zones },
+  ]
+  expect Scene { ..site, ordinance: Ordinance {} } == parse(sample)
+}
+
+test "limits and zones that don't fit together are a mistake at the line" {
+  corners = "0 0 100 0 100 100"
+  cases: List<(Text, Int, Problem)> = [
+    ("zone Shop: {corners}\nlimit Shops: 60", 9, :unknown_limit),
+    ("limit Homes: 45\nlimit Shops: 60\nzone shops: {corners}", 11, :unknown_limit),
+    ("limit Café: 45\nzone Café: {corners}\nlimit  Cafe\u{301} : 50", 11, :limit_name_used),
+    ("limit A: 45\nlimit B: 60\nlimit C: 40\nlimit D: 9\nzone B: {corners}", 11, :second_unzoned),
+  ]
+  for (lines, line, problem) in cases {
+    expect parse("{sample}\n{lines}") fails Mistake { line_number: line, problem }
+  }
+}
+
+test "a limit's name may hold times, and may be a source's too" {
+  name = each(
+    "Homes 22:00-07:00",
+    "Night: 22:00 – 7:00",
+    "22:00",
+    "Homes (9:30pm to 24:00)",
+    "Homes 22:00:00-06:59:59",
+    "Zone 2: rear",
+    "Bar: patio",
+  )
+  gap = each("", " ")
+  site = parse("{sample}\nlimit {name}:{gap}45\nzone {name}:{gap}10 0 9 0 9 9")
+  expect site.ordinance.limits.map(limit => (limit.name, limit.total, limit.zones.size))
+    == [(name, 45, 1)]
+}
+
+test "a time's minutes are never taken for a figure" {
+  name = each("Homes 22:00-07:00", "Night: 22:00-07:00", "From 7:30")
+  rest = each("", " 45", "  62 55 - - - - - -")
+  expect parse("{sample}\nlimit {name}{rest}") fails Mistake { line_number: 9, problem: :no_name }
+}
+
+test "a figure that can't be minutes needs no space before it" {
+  line = each("limit Zone 2:60", "limit Zone 2:45.5", "limit Zone 25:45", "limit R1:45")
+  expect parse("{sample}\n{line}").ordinance.limits.size == 1
 }
