@@ -1,4 +1,4 @@
-// The command: reads a scene, saves its map, and prints the levels at its addresses.
+// The command: reads a scene, saves its map, and prints its tables.
 import cli
 import io
 import system
@@ -8,7 +8,8 @@ import ./page
 import ./report
 import ./scene { Scene }
 
-// Saves a map of the noise in a scene as a PPM, and prints the level at each address.
+// Saves a map of the noise in a scene as a PPM, and prints the level at each address. If the
+// scene has limits, it also prints who is over them.
 data Options {
   scene_file: cli.File,
   map_file: cli.File,
@@ -99,7 +100,7 @@ fn run(options: Options) {
 
   save_map(options.map_file, draw_map(site, options))
 
-  io.with_stdout(print => print(report.address_table(site))) catch e {
+  io.with_stdout(print => print(report.tables(site))) catch e {
     fail Failure.write_failed("the table is incomplete: {e}")
   }
 }

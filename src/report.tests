@@ -114,3 +114,19 @@ test "a scene is refused at the first source that the table would print as an ea
     expect scene.parse(text).sources.size == 4
   }
 }
+
+test "each octave is judged by its own figure, even where dB(A) is within" {
+  octave = each(0..8)
+  figures = List.filled_by(8, i => if i == octave { "{60 + i}.9" } else { "{61 + i}" }).join(" ")
+  site = scene.parse("""
+    area 0 0 9 9
+    source Pump: 0 0  1  61 62 63 64 65 66 67 68
+    address Home: 1 0
+    limit Night: 200 {figures}
+    """)
+  name = ["63", "125", "250", "500", "1k", "2k", "4k", "8k"][octave]
+  expect verdict_table(site).lines()[1..].map(line => line.words().list().join(" ")) == [
+    "Home Night dB(A) 73.3 200.0 within",
+    "Home Night {name} {61 + octave}.0 {60 + octave}.9 over by 0.1",
+  ]
+}
