@@ -9,7 +9,7 @@ import ./report
 import ./scene { Scene }
 
 // Saves a map of the noise in a scene as a PPM, and prints the level at each address. If the
-// scene has limits, it also prints who is over them.
+// scene has limits, it also prints who is over them, and how far each source must come down.
 data Options {
   scene_file: cli.File,
   map_file: cli.File,

@@ -311,6 +311,9 @@ test "a level that rounds to the figure is within it" with scenarios {
     10 Mill Lane  Homes 22:00-07:00  dB(A)   50.0     50.0  within
     The farm      Homes 22:00-07:00  dB(A)   41.3     50.0  within
 
+    Source     Cut  Needed for
+    Generator  6.0  4 Mill Lane, dB(A)
+
     """
   with_tool(() => { expect outcome_of(text) == CommandResult { stdout: printed } })
 }
@@ -358,6 +361,12 @@ test "Canal Street has a general limit and two zones" with scenarios {
     30 Canal Street  Shops   dB(A)   54.3     60.0  within
     Alder School     School  dB(A)   47.8     45.0  over by 2.8
     Riverside Flats  Homes   dB(A)   51.9     50.0  over by 1.9
+
+    Source          Cut  Needed for
+    Generator       8.9  17 Mill Lane, dB(A)
+    The Anchor bar  2.2  Riverside Flats, dB(A)
+    Café Luna       0.9  Riverside Flats, dB(A)
+    Loading dock    2.3  Alder School, dB(A)
 
     """
   with_tool(() => { expect outcome_of(text) == CommandResult { stdout: printed } })
@@ -407,6 +416,9 @@ test "zones have notches, edges and overlaps, and count off the map" with scenar
     Second zone   Homes   63      64.4     58.0  over by 6.4
     Second zone   Homes   125     62.4     60.0  over by 2.4
 
+    Source     Cut  Needed for
+    Generator  8.8  At a corner, dB(A)
+
     """
   with_tool(() => { expect outcome_of(text) == CommandResult { stdout: printed } })
 }
@@ -426,6 +438,11 @@ test "twin machines are cut alike, and a quiet one isn't cut" with scenarios {
 
     Address      Limit  Band   Level  Allowed  Verdict
     4 Mill Lane  Homes  dB(A)   59.0     57.0  over by 2.0
+
+    Source       Cut  Needed for
+    Generator 1  2.0  4 Mill Lane, dB(A)
+    Generator 2  2.0  4 Mill Lane, dB(A)
+    Fan          0.0  -
 
     """
   with_tool(() => { expect outcome_of(text) == CommandResult { stdout: printed } })
@@ -455,6 +472,11 @@ test "a bass limit falls on the club, and spares the chiller" with scenarios {
     9 Market Sq  Homes  63      68.4     65.0  over by 3.4
     2 Dock Road  Homes  dB(A)   53.9     55.0  within
     2 Dock Road  Homes  63      67.1     65.0  over by 2.1
+
+    Source      Cut  Needed for
+    Club Vibe  11.0  1 Market Sq, 63
+    Chiller     0.0  -
+    Generator   0.6  9 Market Sq, dB(A)
 
     """
   with_tool(() => { expect outcome_of(text) == CommandResult { stdout: printed } })

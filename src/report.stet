@@ -1,5 +1,7 @@
-// The tables: the levels at the listed addresses, and if there's a limit, their verdicts.
+// The tables: the levels at the listed addresses, and if there's a limit, the verdicts and the
+// cuts.
 import unicode
+import ./cuts
 import ./geometry { Point }
 import ./ordinance { Allowed }
 import ./scene { Address, Scene, Soundscape }
@@ -10,7 +12,7 @@ const tie = 1e-9
 
 pub fn tables(scene: Scene) -> Text {
   if scene.ordinance.limits.is_empty() { return address_table(scene) }
-  [address_table(scene), verdict_table(scene)].join("\n")
+  [address_table(scene), verdict_table(scene), cut_table(scene)].join("\n")
 }
 
 // Each row has the overall level, the unweighted level in each octave, and the source that's
@@ -38,7 +40,7 @@ fn row(scene: Scene, soundscape: Soundscape, address: Address) -> List<Text> {
 }
 
 fn loudest_source(scene: Scene, soundscape: Soundscape, listener: Point) -> Text {
-  levels = soundscape.each_level_at(listener)
+  levels = soundscape.each_heard_at(listener).map(heard => heard.level())
   highest = levels.max() else panic("a scene has a source")
   loudest = levels.find_where(level => level >= highest - tie) else panic("one is the highest")
   "{scene.sources[loudest].name} ({to_tenths(levels[loudest])})"
@@ -67,4 +69,19 @@ fn verdict_cells(scene: Scene, allowed: Allowed, heard: Spectrum, band: Band) ->
   verdict = if allowed.excess(heard, band) is some(excess) { "over by {excess}" } else { "within" }
   limit = scene.ordinance.limits[allowance.limit]
   [limit.name, band_name(band), level, "{allowance.figure}", verdict]
+}
+
+fn cut_table(scene: Scene) -> Text {
+  var rows: List<List<Text>> = [["Source", "Cut", "Needed for"]]
+  for source, order in cuts.orders(scene) {
+    reason: Text = if order.needed_for is some(breach) {
+      "{scene.addresses[breach.address].name}, {band_name(breach.band)}"
+    } else {
+      "-"
+    }
+
+    rows.push([scene.sources[source].name, "{order.cut}", reason])
+  }
+
+  unicode.format_table(rows, [:left, :right])
 }

@@ -58,9 +58,9 @@ pub fn Soundscape.heard_at_each(self, listeners: [Point]) -> List<Spectrum> {
   acoustics.heard_at_each(listeners, @sources, @barriers)
 }
 
-// The level of each source by itself, in the scene's order.
-pub fn Soundscape.each_level_at(self, listener: Point) -> List<F64> {
-  @sources.map(source => source.heard_at(listener, @barriers).level())
+// Each source by itself, in the scene's order.
+pub fn Soundscape.each_heard_at(self, listener: Point) -> List<Spectrum> {
+  @sources.map(source => source.heard_at(listener, @barriers))
 }
 
 pub table Problem   | message: Str {

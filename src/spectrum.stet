@@ -78,9 +78,11 @@ fn sum_of(octaves: [F64; octave_count]) -> F64 {
 // The overall level, in dB(A).
 pub fn Spectrum.level(self) -> F64 { decibels(@weighted_power()) }
 
-pub fn Spectrum.printed_level(self, band: Band) -> Decibels {
-  to_tenths(if band == overall { @level() } else { decibels(@octaves[band - 1]) })
+pub fn Spectrum.power_in(self, band: Band) -> F64 {
+  if band == overall { @weighted_power() } else { @octaves[band - 1] }
 }
+
+pub fn Spectrum.printed_level(self, band: Band) -> Decibels { to_tenths(decibels(@power_in(band))) }
 
 pub fn decibels(power: F64) -> F64 { 10 * power.log10() }
 

@@ -1,0 +1,150 @@
+// How far each source has to come down, by the procedure that README.md gives.
+import parallel
+import ./ordinance { Allowed }
+import ./scene { Scene }
+import ./spectrum { Band, Decibels, Spectrum, band_count, decibels, silence, to_tenths }
+
+// The step by which a cut is made, or given back.
+const notch: Decibels = 0.1
+
+// A figure that's exceeded. `address` is a position among the scene's.
+pub data Breach { address: Size, band: Band, excess: Decibels }
+
+// What one source's operator is told.
+pub data Order { cut: Decibels, needed_for: Breach? }
+
+// One for each source, in the scene's order.
+pub fn orders(scene: Scene) -> List<Order> {
+  listeners = listeners_in(scene)
+  cuts = needed_cuts(listeners, scene.sources.size)
+  parallel.filled_by(cuts.size, source => {
+    cut = cuts[source]
+    if cut == 0 { return Order { cut, needed_for: none } }
+    Order { cut, needed_for: furthest_over(listeners, with_cut(cuts, source, 0)) }
+  })
+}
+
+// An address. `alone` has what it hears of each source before any cut.
+data Listener { alone: List<Spectrum>, allowed: Allowed }
+
+fn listeners_in(scene: Scene) -> List<Listener> {
+  soundscape = scene.soundscape()
+  parallel.map(scene.addresses, address => {
+    Listener {
+      alone: soundscape.each_heard_at(address.position),
+      allowed: scene.ordinance.allowed_at(address.position),
+    }
+  })
+}
+
+// The share of a source's power that a cut leaves.
+fn share_left(cut: Decibels) -> F64 { F64(10).pow(-F64(cut) / 10) }
+
+// This adds in the same order as the table does, so with no cuts it's the same to the last bit.
+fn Listener.heard(self, shares: [F64]) -> Spectrum {
+  var total = silence
+  for source, sound in @alone { total = total + sound * shares[source] }
+  total
+}
+
+fn with_cut(cuts: [Decibels], source: Size, cut: Decibels) -> List<Decibels> {
+  var changed = copy cuts
+  changed[source] = cut
+  changed
+}
+
+fn is_anyone_over(listeners: [Listener], cuts: [Decibels]) -> Bool {
+  shares = cuts.map(share_left)
+  listeners.any(listener => listener.allowed.is_exceeded_by(listener.heard(shares)))
+}
+
+// On a tie, it's the one whose row is earlier.
+fn furthest_over(listeners: [Listener], cuts: [Decibels]) -> Breach? {
+  shares = cuts.map(share_left)
+  var furthest: Breach? = none
+  for address, listener in listeners {
+    heard = listener.heard(shares)
+    for band in 0..band_count {
+      excess = listener.allowed.excess(heard, band) else continue
+      if furthest is some(earlier) and earlier.excess >= excess { continue }
+      furthest = Breach { address, band, excess }
+    }
+  }
+
+  furthest
+}
+
+fn needed_cuts(listeners: [Listener], source_count: Size) -> List<Decibels> {
+  var cuts = List.filled(source_count, Decibels(0))
+
+  // Once is enough, but the claims then needn't rely on how the cuts were chosen.
+  while furthest_over(listeners, cuts) is some(breach) {
+    cut_from(breach.excess, listeners, edit cuts)
+  }
+
+  while give_back(listeners, edit cuts) {}
+  cuts
+}
+
+// The procedure's first part, from the greatest excess down. A cut raises no level, so a row that's
+// been passed can't be that far over again, and one pass takes all of an excess's steps in order.
+fn cut_from(greatest: Decibels, listeners: [Listener], edit cuts: [Decibels]) {
+  var shares = cuts.map(share_left)
+  var last_excess = List.filled(listeners.size, greatest)  // Each can only have fallen since.
+  for tenths in reverse 1..=greatest.units {
+    target = Decibels.units(tenths)
+    for address, listener in listeners {
+      if last_excess[address] < target { continue }
+      last_excess[address] = listener.cut_below(target, edit cuts, edit shares)
+    }
+  }
+}
+
+// Cuts until no band's excess is as much as `target`. Returns no less than the greatest that's
+// left.
+fn Listener.cut_below(
+  self,
+  target: Decibels,
+  edit cuts: [Decibels],
+  edit shares: [F64],
+) -> Decibels {
+  var heard = @heard(shares), left = Decibels(0)
+  for band in 0..band_count {
+    while @allowed.excess(heard, band) is some(excess) {
+      if excess < target {
+        left = max(left, excess)
+        break
+      }
+
+      source = @loudest(band, shares)
+      cuts[source] += notch
+      shares[source] = share_left(cuts[source])
+      heard = @heard(shares)
+    }
+  }
+
+  left
+}
+
+// Levels are rounded before they're compared, and on a tie it's the first.
+fn Listener.loudest(self, band: Band, shares: [F64]) -> Size {
+  powers = List.filled_by(shares.size, source => @alone[source].power_in(band) * shares[source])
+  most = powers.max() else panic("a scene has a source")
+  level = to_tenths(decibels(most))
+
+  // Logarithms are slow, and a tenth of a decibel is under 3% of the power.
+  powers.find_where(power => power > 0.97 * most and to_tenths(decibels(power)) == level)
+    else panic("one is the loudest")
+}
+
+// One round of the procedure's second part. Returns whether it gave anything back.
+fn give_back(listeners: [Listener], edit cuts: List<Decibels>) -> Bool {
+  var has_given = false
+  for source in 0..cuts.size {
+    if cuts[source] == 0 { continue }
+    eased = with_cut(cuts, source, cuts[source] - notch)
+    if not is_anyone_over(listeners, eased) { (cuts, has_given) = (eased, true) }
+  }
+
+  has_given
+}
