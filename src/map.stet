@@ -17,22 +17,26 @@ const small_height = 9.0
 const contour_number_spacing = 320.0
 const contour_number_clearance = 11
 
+// An address as the map shows it.
+data House { label: Text, spot: Spot, is_over: Bool }
+
 pub fn draw(scene: Scene, view: View, contours: Contours) -> Canvas {
   levels = view.pixel_levels(view.cell_levels(scene.soundscape()))
   var canvas = relief.draw(levels, contours)
 
   barriers = scene.barriers.map(named => (named.kind, project_line(view, named.barrier.line)))
-  addresses = scene.addresses.map(address => view.project(address.position))
+  houses = houses_of(scene, view)
+  addresses = houses.map(house => house.spot)
   sources = scene.sources.map(named => view.project(named.source.position))
 
   map_size = vec2(F64(view.width), F64(view.height))
   var labels = Labels(map_size, addresses + sources, barriers.map(((_, line)) => line))
-  add_names(edit labels, scene, view)
+  add_names(edit labels, scene, houses, view)
   add_contour_numbers(edit labels, levels, contours)
 
   symbols.draw_barriers(edit canvas, barriers)
   for line in labels.leaders() { symbols.draw_leader(edit canvas, line) }
-  for spot in addresses { symbols.draw_address(edit canvas, spot) }
+  draw_houses(edit canvas, houses)
   for spot in sources { symbols.draw_source(edit canvas, spot) }
   labels.draw(edit canvas)
   canvas
@@ -42,15 +46,36 @@ fn project_line(view: View, line: Segment) -> Line {
   Line { from: view.project(line.start), to: view.project(line.end) }
 }
 
-fn add_names(edit labels: Labels, scene: Scene, view: View) {
+fn houses_of(scene: Scene, view: View) -> List<House> {
+  soundscape = scene.soundscape()
+  scene.addresses.map(address => {
+    heard = soundscape.heard_at(address.position)
+    House {
+      label: "{address.name}: {to_tenths(heard.level())}",
+      spot: view.project(address.position),
+      is_over: scene.ordinance.allowed_at(address.position).is_exceeded_by(heard),
+    }
+  })
+}
+
+// Those that are over go on top, so that a neighbor can't hide one.
+fn draw_houses(edit canvas: Canvas, houses: [House]) {
+  for house in houses {
+    if not house.is_over { symbols.draw_address(edit canvas, house.spot) }
+  }
+
+  for house in houses {
+    if house.is_over { symbols.draw_address_over(edit canvas, house.spot) }
+  }
+}
+
+fn add_names(edit labels: Labels, scene: Scene, houses: [House], view: View) {
   for named in scene.sources {
     _ = labels.add_name(Lettering(named.name, name_height), view.project(named.source.position))
   }
 
-  soundscape = scene.soundscape()
-  for address in scene.addresses {
-    text = "{address.name}: {to_tenths(soundscape.heard_at(address.position).level())}"
-    _ = labels.add_name(Lettering(text, name_height), view.project(address.position))
+  for house in houses.sorted_by(house => not house.is_over) {
+    _ = labels.add_name(Lettering(house.label, name_height), house.spot)
   }
 
   // The segments of a bent barrier share a name, which is only written once.

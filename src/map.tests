@@ -258,3 +258,35 @@ test "however sources and addresses crowd, each label is clearly nearest its own
     for label in reader.find(text, :name) { expect reader.is_label_of(label, spots[i], spots) }
   }
 }
+
+fn map_of(text: Str, size: grid.MapSize) -> Canvas {
+  site = scene.parse(text)
+  draw(site, View(site.area, size), contours)
+}
+
+// The home is at 36.4 dB(A), and 29.4 dB in each octave.
+test "an address that's over in any band has a white mark where a house is dark" {
+  (figures, is_over) =
+    each(("36.4  29.4 - - - - - - 29.4", false), ("36.3", true), ("36.4  - - - - - - - 29.3", true))
+  picture = map_of("{yard}\nlimit Night: {figures}", 200)
+  expect (picture.at(160, 38).g > 0.7) == is_over
+  expect hex(picture.at(157, 40)) == hex(shading.srgb(if is_over { 0xc00018 } else { 0x174a8b }))
+}
+
+test "an address that's over is labeled before the others, and isn't hidden by them" {
+  // The strip is one label high, and both are at its west end, though only one is in the zone.
+  (quiet, loud) = ("address Inn: 1 5.1", "address Mill: 1 5")
+  picture = map_of(
+    """
+      area 0 0 100 10
+      source Pump: -9 5  1  80 80 80 80 80 80 80 80
+      {each("{quiet}\n{loud}", "{loud}\n{quiet}")}
+      limit Homes: 45
+      zone Homes: -5 5  1 5  -5 0
+      """,
+    200,
+  )
+  reader = Reader(picture)
+  expect [reader.find("Mill", :name).size, reader.find("Inn", :name).size] == [1, 0]
+  expect hex(picture.at(4, 10)) == hex(shading.srgb(0xc00018))
+}

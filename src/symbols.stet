@@ -47,6 +47,20 @@ pub fn draw_address(edit canvas: Canvas, center: Spot) {
   }
 }
 
+// A red diamond with an exclamation mark, which needs no color to be told from a house.
+pub fn draw_address_over(edit canvas: Canvas, center: Spot) {
+  for (margin, color) in [(1.2, white), (0.0, srgb(0xc00018))] {
+    canvas.paint(marker_bounds(center), color, spot => {
+      offset = (spot - center).abs()
+      max((offset.x + offset.y - 7.5) * 0.707, max(offset.x, offset.y) - 6.5) - margin
+    })
+  }
+
+  for (top, bottom) in [(-3.2, 0.2), (3.2, 3.3)] {
+    canvas.stroke(Line { from: center + vec2(0, top), to: center + vec2(0, bottom) }, 0.95, white)
+  }
+}
+
 pub fn marker_bounds(center: Spot) -> Rectangle {
   Rectangle.around(center, vec2(marker_radius, marker_radius) * 2)
 }
