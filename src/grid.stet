@@ -68,6 +68,15 @@ pub fn View.project(self, point: Point) -> Vec2<F64> {
   decimeters * F64(max(@width, @height)) / F64(max(@area.width(), @area.height()))
 }
 
+// The place in the area that's nearest the middle of a pixel.
+pub fn View.place_at(self, x: Int, y: Int) -> Point {
+  decimeters = (vec2(F64(x), F64(y)) + 0.5) * @decimeters_per_pixel
+  Point {
+    x: @area.southwest.x + decimeters.x.round().to_int_clamped(0, @area.width()),
+    y: @area.northeast.y - decimeters.y.round().to_int_clamped(0, @area.height()),
+  }
+}
+
 // The cells are worked out a square tile at a time, since neighbors are behind the same barriers.
 pub fn View.cell_levels(self, soundscape: Soundscape) -> Grid {
   width = @area.width() / @cell_size + 1

@@ -60,6 +60,13 @@ test "the corners of any area are on its map, at any size" (area: Area, size: Ma
   }
 }
 
+test "every pixel of any map stands for a place in the area" (area: Area, size: MapSize) {
+  view = View(area, size)
+  place = view.place_at(each(0, view.width - 1), each(0, view.height - 1))
+  expect area.southwest.x <= place.x <= area.northeast.x
+  expect area.southwest.y <= place.y <= area.northeast.y
+}
+
 test "a cell is half a pixel wide, rounded up to whole decimeters" {
   (meters, cell_size) = each((1, 1), (20, 1), (21, 2), (300, 15), (301, 16))
   site = scene.parse(yard.replace("1000 2000 1040 2020", "0 0 1 {meters}"))

@@ -4,6 +4,7 @@ import ./bands { Contours }
 import ./canvas { Canvas, Line, Spot }
 import ./geometry { Segment }
 import ./grid { Grid, View }
+import ./hatching
 import ./labels { Labels }
 import ./lettering { Lettering }
 import ./relief
@@ -23,6 +24,7 @@ data House { label: Text, spot: Spot, is_over: Bool }
 pub fn draw(scene: Scene, view: View, contours: Contours) -> Canvas {
   levels = view.pixel_levels(view.cell_levels(scene.soundscape()))
   var canvas = relief.draw(levels, contours)
+  hatching.draw(edit canvas, scene, view, levels, contours)
 
   barriers = scene.barriers.map(named => (named.kind, project_line(view, named.barrier.line)))
   houses = houses_of(scene, view)

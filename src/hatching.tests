@@ -1,0 +1,61 @@
+import ./report
+import ./spectrum
+
+// A pixel is 0.2 m, so its middle is at a whole decimeter.
+const yard = """
+  area 0 0 20 14
+  source Pump: 4 7  1  90 80 70 60 60 60 60 60
+  wall Fence: 9 3 9 11  2 9 9 9 9 9 9 9
+  """
+
+// The shaded map, before and after it's hatched.
+fn pictures(text: Str, contours: Contours) -> (Canvas, Canvas) {
+  site = scene.parse(text)
+  view = View(site.area, 100)
+  levels = view.pixel_levels(view.cell_levels(site.soundscape()))
+  plain = relief.draw(levels, contours)
+  var hatched = copy plain
+  draw(edit hatched, site, view, levels, contours)
+  (plain, hatched)
+}
+
+fn every_pixel() -> List<(Int, Int)> { List.filled_by(100 * 70, i => (i % 100, i / 100)) }
+
+test "the ground is hatched just where the table says that an address would be over" {
+  limits = each(
+    "limit Night: 55",
+    "limit Night: 200  68 - - - - - - -",
+    "limit Homes: 45\nzone Homes: 6 -5  25 7  6 12",
+    "limit Homes: 50\nlimit Works: 200\nzone Works: 0 0  7 0  7 7  0 7",
+  )
+  (plain, hatched) = pictures("{yard}\n{limits}", Contours { lowest: 200, highest: 200, step: 1 })
+  on_lines = every_pixel().filter(((x, y)) => (x + y) % 8 == 0)
+  addresses = on_lines.map(((x, y)) => {
+    "address {x},{y}: {spectrum.Decibels.units(2 * x + 1)} {spectrum.Decibels.units(139 - 2 * y)}"
+  })
+
+  rows = report.tables(scene.parse("{yard}\n{limits}\n{addresses.join("\n")}")).lines()
+  over = Set.of(rows.filter(row => row.contains("over by")).map(row => "{row.cut(' ').0}"))
+  expect 100 < over.size < on_lines.size - 100
+  for (x, y) in every_pixel() {
+    expect (hatched.at(x, y) != plain.at(x, y)) == over.has("{x},{y}")
+  }
+}
+
+test "hatching shows on every band, and leaves the contours and most of each color alone" {
+  contours = Contours { lowest: 40, highest: 72, step: 4 }
+  (plain, hatched) = pictures("{yard}\nlimit Night: 0", contours)
+  colors = relief.palette(contours).map(color => color.opaque().to_packed())
+  changed = every_pixel().filter(((x, y)) => hatched.at(x, y) != plain.at(x, y))
+  expect 7000 / 16 < changed.size <= 7000 / 8
+  expect changed.all(((x, y)) => colors.has(plain.at(x, y).opaque().to_packed()))
+
+  for color in relief.palette(Contours { lowest: -100, highest: 200, step: 1 }) {
+    expect max(color.g / line_color(color).g, line_color(color).g / color.g) > 1.5
+  }
+}
+
+test "a scene with no limit isn't hatched" {
+  (plain, hatched) = pictures(yard, Contours { lowest: 40, highest: 80, step: 5 })
+  expect hatched == plain
+}
