@@ -158,7 +158,7 @@ pub fn Canvas.stroke(edit self, line: Line, radius: F64, color: Rgb) {
 }
 
 // Where a line that isn't level comes nearest to the height y.
-fn Line.x_nearest(self, y: F64) -> F64 {
+pub fn Line.x_nearest(self, y: F64) -> F64 {
   @from.mix(@to, ((y - @from.y) / (@to.y - @from.y)).clamp(0, 1)).x
 }
 

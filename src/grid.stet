@@ -1,7 +1,8 @@
 // The level at every cell of the area, and at every pixel of its map.
 import parallel
 import vectors { Vec2, vec2 }
-import ./geometry { Point }
+import ./canvas { Line }
+import ./geometry { Point, Segment }
 import ./scene { Area, Soundscape }
 
 // The pixels along a map's longer side.
@@ -66,6 +67,10 @@ pub fn View.new(area: Area, size: MapSize) -> View {
 pub fn View.project(self, point: Point) -> Vec2<F64> {
   decimeters = vec2(F64(point.x - @area.southwest.x), F64(@area.northeast.y - point.y))
   decimeters * F64(max(@width, @height)) / F64(max(@area.width(), @area.height()))
+}
+
+pub fn View.project_line(self, line: Segment) -> Line {
+  Line { from: @project(line.start), to: @project(line.end) }
 }
 
 // The place in the area that's nearest the middle of a pixel.

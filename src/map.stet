@@ -1,8 +1,7 @@
 // The map itself: the shaded levels, with the scene and its labels drawn over them.
 import vectors { vec2 }
 import ./bands { Contours }
-import ./canvas { Canvas, Line, Spot }
-import ./geometry { Segment }
+import ./canvas { Canvas, Rectangle, Spot }
 import ./grid { Grid, View }
 import ./hatching
 import ./labels { Labels }
@@ -11,6 +10,7 @@ import ./relief
 import ./scene { Scene }
 import ./spectrum { to_tenths }
 import ./symbols
+import ./zones
 
 // These are in pixels.
 const name_height = 11.0
@@ -26,26 +26,27 @@ pub fn draw(scene: Scene, view: View, contours: Contours) -> Canvas {
   var canvas = relief.draw(levels, contours)
   hatching.draw(edit canvas, scene, view, levels, contours)
 
-  barriers = scene.barriers.map(named => (named.kind, project_line(view, named.barrier.line)))
+  barriers = scene.barriers.map(named => (named.kind, view.project_line(named.barrier.line)))
   houses = houses_of(scene, view)
   addresses = houses.map(house => house.spot)
   sources = scene.sources.map(named => view.project(named.source.position))
+  outlines = zones.outlines(scene.ordinance, view)
 
   map_size = vec2(F64(view.width), F64(view.height))
+  whole_map = Rectangle.around(map_size / 2, map_size)
   var labels = Labels(map_size, addresses + sources, barriers.map(((_, line)) => line))
   add_names(edit labels, scene, houses, view)
+  zones.add_labels(edit labels, outlines, small_height, whole_map)
+  add_barrier_names(edit labels, scene, view)
   add_contour_numbers(edit labels, levels, contours)
 
+  symbols.draw_zones(edit canvas, outlines.map(outline => outline.sides), whole_map)
   symbols.draw_barriers(edit canvas, barriers)
   for line in labels.leaders() { symbols.draw_leader(edit canvas, line) }
   draw_houses(edit canvas, houses)
   for spot in sources { symbols.draw_source(edit canvas, spot) }
   labels.draw(edit canvas)
   canvas
-}
-
-fn project_line(view: View, line: Segment) -> Line {
-  Line { from: view.project(line.start), to: view.project(line.end) }
 }
 
 fn houses_of(scene: Scene, view: View) -> List<House> {
@@ -79,12 +80,14 @@ fn add_names(edit labels: Labels, scene: Scene, houses: [House], view: View) {
   for house in houses.sorted_by(house => not house.is_over) {
     _ = labels.add_name(Lettering(house.label, name_height), house.spot)
   }
+}
 
-  // The segments of a bent barrier share a name, which is only written once.
+// The segments of a bent barrier share a name, which is only written once.
+fn add_barrier_names(edit labels: Labels, scene: Scene, view: View) {
   var written = Set<Text>()
   for named in scene.barriers {
     if written.has(named.name) { continue }
-    line = project_line(view, named.barrier.line)
+    line = view.project_line(named.barrier.line)
     if labels.add_along(Lettering(named.name, small_height), line) { written.add(named.name) }
   }
 }

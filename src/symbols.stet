@@ -1,4 +1,4 @@
-// How barriers, sources, addresses and labels' leaders look, on the map and in its key.
+// How barriers, zones, sources, addresses and labels' leaders look, on the map and in its key.
 import shading { Rgb, srgb, white }
 import vectors { vec2 }
 import ./canvas { Canvas, Line, Rectangle, Spot }
@@ -8,6 +8,10 @@ pub const ink = srgb(0x1d1a24)
 
 // No marker reaches farther than this from its center, in pixels.
 pub const marker_radius = 8.0
+
+// These are in pixels too.
+const dash_length = 6.0
+const dash_period = 13.0
 
 table barrier_style(kind: BarrierKind) -> (F64, Rgb) {
   :wall => (2.0, ink)
@@ -27,6 +31,39 @@ pub fn draw_barriers(edit canvas: Canvas, barriers: [(BarrierKind, Line)]) {
 pub fn draw_leader(edit canvas: Canvas, line: Line) {
   canvas.stroke(line, 1.5, white)
   canvas.stroke(line, 0.75, srgb(0x0060ff))
+}
+
+// Dashed and green-blue, as no barrier, contour or leader is. Only what's within `shown` is drawn.
+pub fn draw_zones(edit canvas: Canvas, zones: [List<Line>], shown: Rectangle) {
+  dashes = zones.flat_map(sides => {
+    clipped = sides.filter_map(side => side.clipped_to(shown.grown(3)))
+    dashed = clipped.flat_map(dashes_of)
+    if dashed.is_empty() { clipped } else { dashed }  // A small zone may fit between the dashes.
+  })
+
+  for dash in dashes { canvas.stroke(dash, 2.1, white) }
+  for dash in dashes { canvas.stroke(dash, 1.1, srgb(0x00787d)) }
+}
+
+// Dashes go by their place on the canvas, so two zones that share a side don't fill each other's
+// gaps.
+fn dashes_of(line: Line) -> List<Line> {
+  extent = (line.to - line.from).abs()
+  axis = if extent.x >= extent.y { vec2(1.0, 0.0) } else { vec2(0.0, 1.0) }
+  bounds = line.bounds().grown(1)
+  across = vec2(1.0, 1.0) - axis
+  var dashes = List<Line>(), start = (bounds.top_left.dot(axis) / dash_period).floor() * dash_period
+  while start <= bounds.bottom_right.dot(axis) {
+    stripe = Rectangle {
+      top_left: axis * start + across * bounds.top_left,
+      bottom_right: axis * (start + dash_length) + across * bounds.bottom_right,
+    }
+
+    if line.clipped_to(stripe) is some(dash) { dashes.push(dash) }
+    start += dash_period
+  }
+
+  dashes
 }
 
 // A bull's-eye.

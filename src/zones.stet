@@ -1,0 +1,117 @@
+// The zones as the map shows them, and the room inside each for its label.
+import vectors { vec2 }
+import ./canvas { Line, Rectangle, Spot }
+import ./grid { View }
+import ./labels { Labels }
+import ./lettering { Lettering }
+import ./ordinance { Limit, Ordinance }
+
+// These are in pixels.
+const clearance = 5.0  // between a label and an outline
+const coarse_step = 8.0
+
+pub type Outline { label: Text, pub readonly sides: List<Line>, bounds: Rectangle }
+
+pub fn outlines(ordinance: Ordinance, view: View) -> List<Outline> {
+  ordinance.limits.flat_map(limit => {
+    limit.zones.map(
+      zone => Outline(label_of(limit), zone.sides().map(side => view.project_line(side)))
+    )
+  })
+}
+
+pub fn label_of(limit: Limit) -> Text {
+  "{limit.name}: {limit.total.text().without_trailing_zeros()} dB(A)"
+}
+
+fn Outline.new(take label: Text, take sides: List<Line>) -> Outline {
+  var top_left = sides[0].from, bottom_right = sides[0].from
+  for side in sides {
+    (top_left, bottom_right) = (top_left.min(side.to), bottom_right.max(side.to))
+  }
+
+  Outline { label, sides, bounds: Rectangle { top_left, bottom_right } }
+}
+
+// By the even-odd rule, for a spot that isn't on a side.
+fn Outline.has(self, spot: Spot) -> Bool {
+  passed = @sides.count(side => {
+    (side.from.y > spot.y) != (side.to.y > spot.y) and side.x_nearest(spot.y) > spot.x
+  })
+
+  passed % 2 == 1
+}
+
+// Each label goes near the middle of what shows of its zone. It would mislead in another zone, so
+// it goes where it's in the fewest, and only as a last resort across another's outline.
+pub fn add_labels(edit labels: Labels, all: [Outline], height: F64, map: Rectangle) {
+  for outline in all {
+    if not outline.bounds.overlaps(map) { continue }
+
+    text = Lettering(outline.label, height)
+    size = vec2(text.width(), height) + 2 * clearance
+    shown = Rectangle {
+      top_left: outline.bounds.top_left.max(map.top_left),
+      bottom_right: outline.bounds.bottom_right.min(map.bottom_right),
+    }
+
+    near = all.filter(other => other.bounds.overlaps(shown))
+    clear = outline.runs(shown, size, near.flat_map(other => other.sides), coarse_step)
+    depths = clear.map(run => (near.count(other => other.has(run.from)), run))
+    _ = add_on_first(
+      edit labels,
+      text,
+      depths.sorted_by(((depth, _)) => depth).map(((_, run)) => run),
+    ) or add_on_first(edit labels, text, outline.runs(shown, size, outline.sides, 1))
+  }
+}
+
+// The level lines along which the center of a box may slide, while it stays in the zone and in
+// `shown` and touches none of `sides`. They're `step` apart, from the middle outward.
+fn Outline.runs(self, shown: Rectangle, size: Spot, sides: [Line], step: F64) -> List<Line> {
+  (west, east) = (shown.top_left.x, shown.bottom_right.x)
+  var runs = List<Line>()
+  for y in outward(shown.top_left.y + size.y / 2, shown.bottom_right.y - size.y / 2, step) {
+    strip = Rectangle {
+      top_left: vec2(west, y - size.y / 2),
+      bottom_right: vec2(east, y + size.y / 2),
+    }
+
+    crossings = sides.filter_map(side => side.clipped_to(strip)).map(part => part.bounds())
+    blocked =
+      crossings.map(part => (part.top_left.x, part.bottom_right.x)).sorted_by(span => span.0)
+    var free_from = west
+    for (start, end) in blocked + [(east, east)] {
+      run = Line { from: vec2(free_from + size.x / 2, y), to: vec2(start - size.x / 2, y) }
+      if run.from.x <= run.to.x and @has(run.from) { runs.push(run) }
+      free_from = max(free_from, end)
+    }
+  }
+
+  runs
+}
+
+// Returns false if none of the runs has room.
+fn add_on_first(edit labels: Labels, text: Lettering, runs: [Line]) -> Bool {
+  for run in runs {
+    for x in outward(run.from.x, run.to.x, coarse_step) {
+      if labels.add_at(text, vec2(x, run.from.y)) { return true }
+    }
+  }
+
+  false
+}
+
+// The middle of a range, and then each step to either side of it.
+fn outward(low: F64, high: F64, step: F64) -> List<F64> {
+  if low > high { return [] }
+
+  middle = (low + high) / 2
+  var numbers: List<F64> = [middle], offset = step
+  while middle + offset <= high {
+    numbers.extend([middle - offset, middle + offset])
+    offset += step
+  }
+
+  numbers
+}

@@ -1,0 +1,114 @@
+import ./bands { Contours }
+import ./canvas { Canvas }
+import ./geometry { Point }
+import ./map
+import ./reading { Reader }
+import ./scene { Scene }
+
+// A pixel is half a meter. The source is faint and off the map, so there's nothing else to see.
+fn scene_of(lines: Str) -> Scene {
+  scene.parse("area 0 0 150 100\nsource Far: -900 0  1  0 0 0 0 0 0 0 0\n{lines}")
+}
+
+fn map_of(site: Scene) -> Canvas {
+  map.draw(site, View(site.area, 300), Contours { lowest: 40, highest: 80, step: 5 })
+}
+
+// The middle of each place where the text is written, in meters.
+fn places_of(text: Str, lines: Str) -> List<Spot> {
+  labels = Reader(map_of(scene_of(lines))).find(text, :small)
+  labels.map(label => vec2(label.center().x, 200 - label.center().y) / 2)
+}
+
+fn is_dash(picture: Canvas, x: Int, y: Int) -> Bool {
+  picture.at(x, y).r < 0.05 and picture.at(x, y).g > 0.15
+}
+
+test "every side of a zone is dashed, even one that's shared or that runs far off the map" {
+  picture = map_of(scene_of("""
+    limit Homes: 45
+    limit Shops: 60
+    zone Homes: 10 10  70 10  70 90  10 90
+    zone Shops: 70 3  70 90  100000000 90
+    """))
+  sides = [(20, 180, 1, 0), (140, 30, 0, 1), (20, 20, 1, 0), (20, 30, 0, 1), (170, 20, 1, 0)]
+  for (x, y, right, down) in sides {
+    along = List.filled_by(117, i => is_dash(picture, x + right * i, y + down * i))
+    expect 50 < along.count(is_on => is_on) < 80
+    expect along.chunks(13).all(period => period.has(true) and period.has(false))
+  }
+
+  expect not is_dash(picture, 80, 60)
+}
+
+test "a zone that's smaller than the gap between dashes still shows" {
+  picture = map_of(scene_of("limit Inn: 45\nzone Inn: 10.5 89.5  12 89.5  12 88"))
+  expect is_dash(picture, 22, 21)
+}
+
+test "each of a limit's zones has its name and figure, in the middle of what shows" {
+  places = places_of(
+    "Homes: 45.5 dB(A)",
+    """
+      limit Homes: 45.5  60 - - - - - - -
+      zone Homes: 10 10  90 10  90 30  10 30
+      zone Homes: 50 60  9000 60  9000 9000  50 9000
+      zone Homes: 500 500  600 500  600 600
+      """,
+  )
+  expect places.size == 2
+  for middle in [vec2(50.0, 20.0), vec2(100.0, 80.0)] {
+    expect places.any(place => (place - middle).length() < 1)
+  }
+}
+
+test "a zone has a label only if there's room inside it" {
+  (corners, count) = each(
+    ("10 10  90 10  90 20  10 20", 1),
+    ("10 10  90 10  90 18  10 18", 0),
+    ("10 10  40 10  40 90  10 90", 0),
+    ("10 10  50 50  90 90", 0),
+    ("0 0  140 0  140 11  9 11  9 90  0 90", 1),
+  )
+  expect places_of("Inn: 45 dB(A)", "limit Inn: 45\nzone Inn: {corners}").size == count
+}
+
+test "a label keeps out of a zone that's within its own, unless there's no other room" {
+  (south, is_clear) = each((30, true), (3, false))
+  lines = """
+    limit Homes: 50
+    limit School: 45
+    zone Homes: 0 0  150 0  150 100  0 100
+    zone School: 20 {south}  130 {south}  130 97  20 97
+    """
+  expect places_of("Homes: 50 dB(A)", lines).map(place => place.y < F64(south) - 3) == [is_clear]
+  expect places_of("School: 45 dB(A)", lines).map(place => place.y > F64(south)) == [true]
+}
+
+test "a label moves aside for an address's, and takes a barrier's room" {
+  zone = "limit Inn: 45\nzone Inn: 0 45  150 45  150 55  0 55"
+  reader = Reader(map_of(scene_of("{zone}\naddress Mill: 75 50")))
+  expect reader.has_beside("Mill: -52.8", :name, vec2(150.0, 100.0))
+  expect reader.find("Inn: 45 dB(A)", :small).map(label => label.start.x + label.width < 142)
+    == [true]
+  expect places_of("Inn: 45 dB(A)", "{zone}\nwall Fence: 45 45  45 55  5")
+      .map(place => place.x.round())
+    == [75]
+}
+
+// In tens of meters, on the map and around it.
+type Tens = Int where -3 <= it <= 18
+type Corners = List<(Tens, Tens)> where 3 <= it.size <= 7
+
+test "whatever a zone's shape, all of its label is inside it" (corners: Corners) {
+  numbers = corners.map(((x, y)) => "{10 * x} {10 * y}").join(" ")
+  site = scene_of("limit Inn: 45\nzone Inn: {numbers}")
+  for label in Reader(map_of(site)).find("Inn: 45 dB(A)", :small) {
+    (left, bottom) = (label.start.x.to_int_clamped(0, 300), label.start.y.to_int_clamped(0, 200))
+    for x in left..=left + label.width.to_int_clamped(0, 300) {
+      for y in bottom - 10..=bottom + 3 {
+        expect site.ordinance.limits[0].zones[0].has(Point { x: 5 * x, y: 1000 - 5 * y })
+      }
+    }
+  }
+}
