@@ -4,10 +4,13 @@ import vectors { vec2 }
 import ./bands { Contours }
 import ./canvas { Canvas, Line, Spot }
 import ./grid { View }
+import ./hatching
 import ./lettering { Lettering }
 import ./map
+import ./ordinance { Ordinance }
 import ./relief
 import ./scene { Scene }
+import ./spectrum { brief, octave_names }
 import ./symbols { ink }
 
 // These are in pixels.
@@ -17,11 +20,16 @@ const footer_height = 112
 const min_content_width = 640
 const title_height = 18.0
 const text_height = 10.0
+const key_row_height = 24
+const note_line_height = 18
 const max_scale_bar = 140.0
 
 pub fn draw(scene: Scene, view: View, contours: Contours) -> Canvas {
   content_width = max(view.width, min_content_width)
-  page_height = header_height + view.height + footer_height
+  has_limits = not scene.ordinance.limits.is_empty()
+  note = wrap(general_limit(scene.ordinance), F64(content_width))
+  limits_height = if has_limits { key_row_height + note.size * note_line_height + 6 } else { 0 }
+  page_height = header_height + view.height + footer_height + limits_height
   var page = Canvas.filled_by(content_width + 2 * margin, page_height, (_, _) => white)
 
   draw_title(edit page, scene.title else "Noise contours", F64(content_width))
@@ -35,6 +43,10 @@ pub fn draw(scene: Scene, view: View, contours: Contours) -> Canvas {
   draw_legend(edit page, footer + 18, content_width, contours)
   draw_key(edit page, vec2(F64(margin), F64(footer + 84)))
   draw_scale(edit page, vec2(F64(margin + content_width), F64(footer + 84)), view)
+  if has_limits {
+    draw_limits_key(edit page, footer + 84 + key_row_height, note)
+  }
+
   page
 }
 
@@ -84,6 +96,66 @@ fn draw_key(edit page: Canvas, left: Spot) {
     end = draw_caption(edit page, name, end + vec2(57.0, 0.0))
   }
 }
+
+// A row of symbols that's centered on `middle`, with the lines of the note below it.
+fn draw_limits_key(edit page: Canvas, middle: Int, note: [Text]) {
+  left = vec2(F64(margin), F64(middle))
+  page.fill(margin, middle - 8, 24, 16, (x, y) => {
+    if hatching.is_on_line(x, y) { hatching.line_color(white) } else { white }
+  })
+
+  var end = draw_caption(edit page, "Ground over the limit", left + vec2(33.0, 0.0))
+
+  symbols.draw_address_over(edit page, end + vec2(28.0, 0.0))
+  end = draw_caption(edit page, "Address over the limit", end + vec2(43.0, 0.0))
+
+  sample = Line { from: end + vec2(24.0, 0.0), to: end + vec2(63.0, 0.0) }
+  symbols.draw_zones(edit page, [[sample]], sample.bounds())
+  _ = draw_caption(edit page, "Zone with its own limit", end + vec2(73.0, 0.0))
+
+  for i, line in note {
+    _ = draw_caption(edit page, line, left + vec2(0, F64(key_row_height + i * note_line_height)))
+  }
+}
+
+// What applies where no zone does, in phrases that each should stay on one line.
+fn general_limit(ordinance: Ordinance) -> List<Text> {
+  limit = ordinance.limits.first_where(limit => limit.zones.is_empty())
+    else return ["Outside the zones there is no limit."]
+  var figures: List<Text> = ["{brief(limit.total)} dB(A)"]
+  for octave, figure in limit.octaves {
+    if figure is some(most) {
+      figures.push("{brief(most)} dB at {octave_names[octave]} Hz")
+    }
+  }
+
+  place = if ordinance.limits.size == 1 { "everywhere" } else { "outside the zones" }
+  words = "Limit {place} – {limit.name}:".split(' ').map(word => "{word}")
+  words + figures.join(",\n").lines().map(phrase => "{phrase}")
+}
+
+// Fills each line with as many phrases as fit. One that's too long for any line is broken.
+fn wrap(phrases: [Text], room: F64) -> List<Text> {
+  var lines = List<Text>()
+  for phrase in phrases {
+    if edit lines.last() is some(line) and fits("{line} {phrase}", room) {
+      line.add(" {phrase}")
+      continue
+    }
+
+    var piece = ""
+    for character in phrase.chars {
+      if not fits("{piece}{character}", room) { lines.push(replace(edit piece, "")) }
+      piece.push_char(character)
+    }
+
+    lines.push(piece)
+  }
+
+  lines
+}
+
+fn fits(text: Str, room: F64) -> Bool { Lettering(text, text_height).width() <= room }
 
 // A scale bar and a north arrow, which end at `right`.
 fn draw_scale(edit page: Canvas, right: Spot, view: View) {

@@ -111,3 +111,53 @@ test "the page has room for the most bands and the fewest, and for any shape of 
   page = yard_page(area, Contours { lowest: -100, highest: 200, step: each(1, 300) })
   expect page.width == 688
 }
+
+fn page_with(limits: Str, area: Str = "0 0 100 60", size: grid.MapSize = 100) -> Canvas {
+  site = scene.parse("area {area}\nsource Pump: 20 45  1  80 80 80 80 80 80 80 80\n{limits}")
+  draw(site, View(site.area, size), usual)
+}
+
+test "with a limit, the key explains the hatching, the diamond and the dashes" {
+  page = page_with("limit Homes: 45")
+  reader = Reader(page)
+  key = [
+    ("Ground over the limit", hatching.line_color(white)),
+    ("Address over the limit", shading.srgb(0xc00018)),
+    ("Zone with its own limit", shading.srgb(0x00787d)),
+  ]
+  for (name, color) in key {
+    [label] = reader.find(name, :caption) else panic("the key has {name} once")
+    before = List.filled_by(26, i => page.at(label.start.x.to_int_clamped(0, 688) - 8 - i, 228))
+    expect before.any(pixel => pixel.opaque().to_packed() == color.opaque().to_packed())
+    expect Reader(page_with("")).find(name, :caption).is_empty()
+  }
+}
+
+test "the key gives the limit that has no zone" {
+  shops = "limit Shops: 60\nzone Shops: 0 0 9 0 9 9"
+  (limits, note) = each(
+    ("limit Homes 22:00-07:00: 40", "Limit everywhere – Homes 22:00-07:00: 40 dB(A)"),
+    (
+      "{shops}\nlimit Homes: 45.5  62 - - - 0 - - -",
+      "Limit outside the zones – Homes: 45.5 dB(A), 62 dB at 63 Hz, 0 dB at 1k Hz",
+    ),
+    (shops, "Outside the zones there is no limit."),
+  )
+  expect Reader(page_with(limits)).find(note, :caption).size == 1
+}
+
+test "the key fits on any page, however long the limit's name and figures are" {
+  name = each("Homes", "Homes and schools ".repeat(12), "W".repeat(150))
+  (area, size) = each(("0 0 1 9000", 100), ("0 0 9000 1", 100), ("0 0 9000 1", 900))
+  page = page_with("limit {name}: {"199.9 ".repeat(9)}", area, size)
+  for y in 0..page.height {
+    for x in 0..page.width {
+      if x < 21 or x >= page.width - 21 or y >= page.height - 16 { expect page.at(x, y) == white }
+    }
+  }
+
+  reader = Reader(page)
+  expect reader.find("199.9 dB at", :caption).size == 8
+  expect reader.find("schools", :caption).size == name.words().count() / 3
+  expect reader.find("W", :caption).size == name.count("W") + 1  // The other is the Wall's.
+}

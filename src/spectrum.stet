@@ -86,6 +86,9 @@ pub fn Spectrum.printed_level(self, band: Band) -> Decibels { to_tenths(decibels
 
 pub fn decibels(power: F64) -> F64 { 10 * power.log10() }
 
+// With no ".0", as the map writes a limit's figures.
+pub fn brief(level: Decibels) -> Text { level.text().without_trailing_zeros() }
+
 pub fn to_tenths(level: F64) -> Decibels {
   claim if level.abs() <= 1e6 { (F64(result.units) - level * 10).abs() <= 0.5000001 }
 

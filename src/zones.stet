@@ -4,7 +4,8 @@ import ./canvas { Line, Rectangle, Spot }
 import ./grid { View }
 import ./labels { Labels }
 import ./lettering { Lettering }
-import ./ordinance { Limit, Ordinance }
+import ./ordinance { Ordinance }
+import ./spectrum { brief }
 
 // These are in pixels.
 const clearance = 5.0  // between a label and an outline
@@ -14,14 +15,9 @@ pub type Outline { label: Text, pub readonly sides: List<Line>, bounds: Rectangl
 
 pub fn outlines(ordinance: Ordinance, view: View) -> List<Outline> {
   ordinance.limits.flat_map(limit => {
-    limit.zones.map(
-      zone => Outline(label_of(limit), zone.sides().map(side => view.project_line(side)))
-    )
+    label = "{limit.name}: {brief(limit.total)} dB(A)"
+    limit.zones.map(zone => Outline(label, zone.sides().map(side => view.project_line(side))))
   })
-}
-
-pub fn label_of(limit: Limit) -> Text {
-  "{limit.name}: {limit.total.text().without_trailing_zeros()} dB(A)"
 }
 
 fn Outline.new(take label: Text, take sides: List<Line>) -> Outline {
