@@ -15,6 +15,16 @@ pub data Order { cut: Decibels, needed_for: Breach? }
 
 // One for each source, in the scene's order.
 pub fn orders(scene: Scene) -> List<Order> {
+  spec ordered = result.map(order => order.cut)
+  claim result.size == scene.sources.size
+
+  // With every cut, nobody is over. With 0.1 dB less of any one, somebody is.
+  claim not is_anyone_over(listeners_in(scene), ordered)
+  claim every source, cut in ordered {
+    cut == 0
+      or (cut > 0 and is_anyone_over(listeners_in(scene), with_cut(ordered, source, cut - 0.1)))
+  }
+
   listeners = listeners_in(scene)
   cuts = needed_cuts(listeners, scene.sources.size)
   parallel.filled_by(cuts.size, source => {
@@ -28,6 +38,13 @@ pub fn orders(scene: Scene) -> List<Order> {
 data Listener { alone: List<Spectrum>, allowed: Allowed }
 
 fn listeners_in(scene: Scene) -> List<Listener> {
+  // No address is left out, or given another's sound or figures.
+  claim result.size == scene.addresses.size
+  claim every i, address in scene.addresses {
+    identical(result[i].alone, scene.soundscape().each_heard_at(address.position))
+      and result[i].allowed == scene.ordinance.allowed_at(address.position)
+  }
+
   soundscape = scene.soundscape()
   parallel.map(scene.addresses, address => {
     Listener {
@@ -53,13 +70,23 @@ fn with_cut(cuts: [Decibels], source: Size, cut: Decibels) -> List<Decibels> {
   changed
 }
 
+spec fn all_are_within(listeners: [Listener], cuts: [Decibels]) -> Bool {
+  every listener in listeners {
+    listener.allowed.is_met_by(listener.heard(cuts.map(share_left)))
+  }
+}
+
 fn is_anyone_over(listeners: [Listener], cuts: [Decibels]) -> Bool {
+  claim result == not all_are_within(listeners, cuts)
+
   shares = cuts.map(share_left)
   listeners.any(listener => listener.allowed.is_exceeded_by(listener.heard(shares)))
 }
 
 // On a tie, it's the one whose row is earlier.
 fn furthest_over(listeners: [Listener], cuts: [Decibels]) -> Breach? {
+  claim (result is none) == all_are_within(listeners, cuts)
+
   shares = cuts.map(share_left)
   var furthest: Breach? = none
   for address, listener in listeners {
@@ -75,6 +102,12 @@ fn furthest_over(listeners: [Listener], cuts: [Decibels]) -> Breach? {
 }
 
 fn needed_cuts(listeners: [Listener], source_count: Size) -> List<Decibels> {
+  claim result.size == source_count
+  claim all_are_within(listeners, result)
+  claim every source, cut in result {
+    cut == 0 or (cut > 0 and is_anyone_over(listeners, with_cut(result, source, cut - 0.1)))
+  }
+
   var cuts = List.filled(source_count, Decibels(0))
 
   // Once is enough, but the claims then needn't rely on how the cuts were chosen.
@@ -89,6 +122,8 @@ fn needed_cuts(listeners: [Listener], source_count: Size) -> List<Decibels> {
 // The procedure's first part, from the greatest excess down. A cut raises no level, so a row that's
 // been passed can't be that far over again, and one pass takes all of an excess's steps in order.
 fn cut_from(greatest: Decibels, listeners: [Listener], edit cuts: [Decibels]) {
+  claim every source, cut in cuts { cut >= (old cuts)[source] }
+
   var shares = cuts.map(share_left)
   var last_excess = List.filled(listeners.size, greatest)  // Each can only have fallen since.
   for tenths in reverse 1..=greatest.units {
@@ -108,6 +143,8 @@ fn Listener.cut_below(
   edit cuts: [Decibels],
   edit shares: [F64],
 ) -> Decibels {
+  claim every source, cut in cuts { cut >= (old cuts)[source] }
+
   var heard = @heard(shares), left = Decibels(0)
   for band in 0..band_count {
     while @allowed.excess(heard, band) is some(excess) {
@@ -139,9 +176,16 @@ fn Listener.loudest(self, band: Band, shares: [F64]) -> Size {
 
 // One round of the procedure's second part. Returns whether it gave anything back.
 fn give_back(listeners: [Listener], edit cuts: List<Decibels>) -> Bool {
+  claim cuts.size == (old cuts).size
+  claim if all_are_within(listeners, old cuts) { all_are_within(listeners, cuts) }
+  claim if (old cuts).all(cut => cut >= 0) { cuts.all(cut => cut >= 0) }
+  claim result or every source, cut in cuts {
+    cut <= 0 or is_anyone_over(listeners, with_cut(cuts, source, cut - 0.1))
+  }
+
   var has_given = false
   for source in 0..cuts.size {
-    if cuts[source] == 0 { continue }
+    if cuts[source] <= 0 { continue }
     eased = with_cut(cuts, source, cuts[source] - notch)
     if not is_anyone_over(listeners, eased) { (cuts, has_given) = (eased, true) }
   }

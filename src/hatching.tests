@@ -55,6 +55,15 @@ test "hatching shows on every band, and leaves the contours and most of each col
   }
 }
 
+test "limits and zones change no level, under the hatching or in the table" {
+  contours = Contours { lowest: 40, highest: 80, step: 1 }
+  unlimited = "{yard}\naddress Home: 15 7"
+  limited = "{unlimited}\nlimit Homes: 0\nlimit Works: 9\nzone Works: 6 -5  25 7  6 12"
+  expect pictures(limited, contours).0 == pictures(unlimited, contours).0
+  expect report.tables(scene.parse(limited))
+    .starts_with(report.tables(scene.parse(unlimited)) + "\n")
+}
+
 test "a scene with no limit isn't hatched" {
   (plain, hatched) = pictures(yard, Contours { lowest: 40, highest: 80, step: 5 })
   expect hatched == plain

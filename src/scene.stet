@@ -43,6 +43,14 @@ pub fn Scene.soundscape(self) -> Soundscape {
   }
 }
 
+// Every level in the tables and on the map comes from the soundscape.
+pub proof fn limits_change_no_level(site: Scene, other: Ordinance, listener: Point) {
+  claim identical(
+    Scene { ..site, ordinance: other }.soundscape().heard_at(listener),
+    site.soundscape().heard_at(listener),
+  )
+}
+
 pub fn Soundscape.heard_at(self, listener: Point) -> Spectrum {
   // So what acoustics proves holds for the table.
   claim identical(result, acoustics.heard_at(listener, @sources, @barriers))
