@@ -18,7 +18,7 @@ pub fn is_on_line(x: Int, y: Int) -> Bool { (x + y) % spacing == 0 }
 
 // Darker on a light band, and lighter on a dark one.
 pub fn line_color(ground: Rgb) -> Rgb {
-  if ground.g > 0.15 { ground.mix(ink, 0.5) } else { ground.mix(white, 0.3) }
+  if ground.g > 0.15 { ground.mix(ink, 0.5) } else { ground.mix(white, 0.18) }
 }
 
 // The sound is only worked out for the pixels of the lines, a square tile at a time.
