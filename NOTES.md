@@ -53,6 +53,9 @@ None.
 - Labels and barriers may cover a zone's outline, as they do a contour.
 - Hatching goes by the verdict that an address would get at the nearest decimeter, with no smoothing.
   Its lines are 8 pixels apart, so a smaller patch may have none.
+- An address that's over is drawn on top of other addresses, but under a source.
+- With a limit, the page is taller by the key's new rows. The limit without a zone is given with its
+  octaves' figures, on as many lines as it needs.
 - Two symbols overlap, and so count as one, if their middles are less than 10 pixels apart. One that's
   off the map has no label, but other labels still keep their distance from it.
 - A label's line is straight, and may be of any length. The label goes at the first place that has

@@ -1,7 +1,8 @@
 # Neighborhood Noise Contours
 
 Shows a committee where the sound reaches. From a text file of noise sources, walls, berms and
-addresses, it saves a shaded contour map as a PPM, and prints the level at each address.
+addresses, it saves a shaded contour map as a PPM, and prints the level at each address. Given the
+ordinance's limits, it also says who is over, and how far each source must come down.
 
     stet build -o tmp/noise-map
     tmp/noise-map examples/canal-street.txt map.ppm
@@ -48,12 +49,63 @@ that it won't overwrite, and 3 if the map or the table couldn't be written. A cl
 | `source NAME:` | x and y, the distance it was measured from, and its unweighted levels at 63, 125, 250, 500, 1k, 2k, 4k and 8k Hz |
 | `wall NAME:`, `berm NAME:` | the x and y of each end, and the insertion loss, either once for all bands or for each of the eight |
 | `address NAME:` | x and y |
+| `limit NAME:` | the most that's allowed in dB(A), and optionally in all eight unweighted octaves, with `-` for one that has no figure |
+| `zone NAME:` | the x and y of three or more corners of the ground where the limit NAME applies |
 
 Lengths are in meters, with x to the east and y to the north. Every number has at most one decimal
 place. A scene needs one area and at least one source. Each entry or comment needs a line of its own.
 
 Each source needs a name of its own, so that one machine isn't counted twice. Capitals and accents
 count as differences. Give twin machines two names. Barriers and addresses may share any name.
+
+## Limits, verdicts and cuts
+
+    limit Homes 22:00-07:00: 50  62 - - - - - - -
+    limit Shops: 60
+    zone Shops: 80 20  220 20  220 70  80 70
+
+Figures are from 0 to 200. Limits' names have to differ, as sources' do, and may hold times. A limit
+may have several zones. Edges count as inside, and a zone that crosses itself goes by the even-odd
+rule. Where zones overlap, each band takes the lowest figure, and on a tie the earlier limit's. One
+limit may have no zone, and applies wherever no zone does. Zones never affect sound, and count outside
+the area too.
+
+With any limit, two more tables follow the first. Being over still exits with 0. Those three lines,
+added to the example, give
+
+    Address          Limit              Band   Level  Allowed  Verdict
+    4 Mill Lane      Homes 22:00-07:00  dB(A)   50.8     50.0  over by 0.8
+    4 Mill Lane      Homes 22:00-07:00  63      62.1     62.0  over by 0.1
+    17 Mill Lane     Homes 22:00-07:00  dB(A)   58.8     50.0  over by 8.8
+    17 Mill Lane     Homes 22:00-07:00  63      66.8     62.0  over by 4.8
+    12 Canal Street  Homes 22:00-07:00  dB(A)   49.7     50.0  within
+    30 Canal Street  Shops              dB(A)   54.3     60.0  within
+    Alder School     Homes 22:00-07:00  dB(A)   47.8     50.0  within
+    Riverside Flats  Homes 22:00-07:00  dB(A)   51.9     50.0  over by 1.9
+
+    Source          Cut  Needed for
+    Generator       9.0  17 Mill Lane, dB(A)
+    The Anchor bar  2.4  Riverside Flats, dB(A)
+    Café Luna       1.0  Riverside Flats, dB(A)
+    Loading dock    2.0  Riverside Flats, dB(A)
+
+Each address has a row for dB(A), and one for each octave that's over. Over means that the level, as
+printed, is above the figure. Where no limit applies, the verdict is `no limit`.
+
+A cut lowers all eight of a source's levels alike. The cuts come from this procedure, with every level
+rounded to a tenth before it's compared:
+1. Start with no cuts. While any figure is exceeded at any address, take the one exceeded by most (on a
+   tie, the earlier row). Cut 0.1 dB more from the source that's now loudest there in that band (on a
+   tie, the first).
+2. Then go through the sources in order, giving each 0.1 dB of its cut back if nothing is then over.
+   Repeat until a round gives nothing back.
+
+"Needed for" is the address and band that would be furthest over if that source alone weren't cut (on
+a tie, the earlier row).
+
+The map shows the levels before any cuts. Ground where an address would be over in any band is hatched,
+and an address that's over is a red diamond with an exclamation mark. Each zone has a dashed outline,
+with its limit's name and dB(A) figure inside if there's room. The key gives the limit that has no zone.
 
 ## The map's labels
 A source's or an address's label stands alone only if every other source and address is at least
@@ -104,19 +156,33 @@ proofs need is checked at run time, as the scene is read.
 - A pixel is never put on the wrong side of a contour, going by its smoothed level. Its color, and
   where the lines are drawn, are only tested.
 
+**Limits and cuts.** These are proved:
+- In each band, a place is given the lowest figure of the limits that apply there, and on a tie the
+  earlier limit's. Whether it's in a zone is only tested.
+- With every source's cut, no address has a rounded level above its figure in any band.
+- No cut is negative, and with 0.1 dB less of any one that isn't zero, some address is over.
+- Changing a scene's limits and zones never changes the power at any point.
+
+The two about cuts take each address's lowered levels as the program works them out. That those are
+the levels of a scene that's entered with the cuts taken off is only tested. So is that the procedure
+ends, and that the cuts and "Needed for" are just what it gives, against a version that takes one step
+at a time.
+
 **Files.** It's proved that the map is only saved after the system has said that its path isn't the
 scene's file. And if the system says that an ordinary file with something in it is there, it's proved
 that the map is only saved if that file's first line is `P6`. Another program could still change the
 file between the look and the save. That an older map does get replaced is only tested.
 
 **Names.** It's proved that no two sources of an accepted scene have the same name. That names are
-compared just as the table prints them, and that different ones are accepted, is only tested.
+compared just as the table prints them, and that different ones are accepted, is only tested. So is
+that limits' names differ.
 
-**The rest is only tested:** reading the scene and the options, the table, the grid, and everything
+**The rest is only tested:** reading the scene and the options, the tables, the grid, and everything
 that's drawn. The tests read the picture back from its pixels. They look up each pixel's color in the
 legend, and compare that, the contours' numbers and the addresses' labels with a calculation on
-paper. They measure how near each label is to every symbol, or follow its line. They read with the
-program's own font, so each of its characters is also compared with a picture that was checked by eye.
+paper. They compare the hatching with the verdicts of addresses put under it. They measure how near
+each label is to every symbol, or follow its line. They read with the program's own font, so each of
+its characters is also compared with a picture that was checked by eye.
 
 The map smooths the cells' levels over a few pixels, or over a few decimeters if that's more. So right
 at a source, a wall or the edge of its shadow, go by the table.
