@@ -1,7 +1,11 @@
 # Notes
 
 ## Open questions
-None.
+- What should be ordered when the exempt sources alone put an address over? The ticket's step 1 would
+  never end, and any Cuts table would break rule 10 or rule 13. Both are kept: the levels, verdicts
+  and map are as usual, but no cuts are given, and the rows that can't be met are listed instead. So
+  one such address holds up the orders for the whole scene. Giving cuts for the other rows would need
+  an exception to rule 10, and a ruling on what the other sources owe that address.
 
 ## Rules that must always hold
 1. Sources together are never quieter than the loudest of them alone.
@@ -17,6 +21,8 @@ None.
 10. With every source lowered by its printed cut, no address is over in any band.
 11. No single cut could be 0.1 dB less without putting an address over.
 12. Limits and zones never change a level.
+13. An exempt source is never given a cut.
+14. Exempting a source never changes a level, a verdict or the map.
 
 ## Other rules
 - A path through several barriers loses the largest of their losses in each band, and not their sum.
@@ -37,13 +43,16 @@ None.
   22:00 or 22:00:30 isn't a number. Nor are its minutes taken for a figure that was left out, so
   `limit Homes 22:00-07:00` is refused, and `limit Zone 2:45` needs a space after its colon.
 - Sources' and limits' names are compared as the table prints them, and that's how a zone finds its
-  limit. So a tab is a space, all other control characters are alike, and an é is the same as an e
-  with a separate accent. Two spaces aren't one.
+  limit, and an `exempt` line its source. So a tab is a space, all other control characters are alike,
+  and an é is the same as an e with a separate accent. Two spaces aren't one.
+- All that follows `exempt` is the name, even a colon or a `#`. A name that no source has is reported
+  after any mistake in the limits and zones, and ahead of a missing area or source.
 - A zone may come before its limit. One with an unknown limit is reported ahead of a second limit
   without a zone, since one misspelling causes both.
 - A zone whose corners are all in line is accepted, and covers just its edges.
 - Inside a zone, the limit without a zone doesn't apply even in an octave that the zone leaves open.
 - In working out the cuts, each source's own level is rounded too, so two that round alike tie.
+- If the exempt sources alone are just within a figure, the others are cut as far as it takes.
 - A cut may take a source below the -100 dB that a scene can give.
 - A cell is half a pixel wide, rounded up to whole decimeters.
 - The map's labels go to sources first, and then to addresses that are over, other addresses, zones,
