@@ -52,7 +52,7 @@ test "it says what's wrong with a scene, and where" with scenarios {
   with_tool(() => {
     expect run_command("typo map") == refusal(
       1,
-      "typo:2: a line begins with title, area, source, wall, berm, address, limit or zone",
+      "typo:2: a line begins with title, area, source, wall, berm, address, limit, zone or exempt",
     )
     expect run_command("empty map")
       == refusal(1, "empty: there is no area line, to say what the map covers")
@@ -502,6 +502,34 @@ test "a mistake in a limit or a zone is reported at its line" with scenarios {
   with_tool(() => {
     expect outcome_of("{start}\n{lines}\n") == refusal(1, "scene.txt:{message}")
     expect read_file_bytes("map") is none
+  })
+}
+
+const lodge = """
+  area 0 0 200 100
+  source Pump: 20 50 5 80 78 75 72 70 66 60 52
+  """
+
+test "an exemption with no name, or with one that no source has, is a mistake" with scenarios {
+  (lines, message) = each(
+    ("address Lodge: 100 50\nexempt Lodge\nlimit Day: 55", "4: there is no source with that name"),
+    ("exempt\naddress Lodge: 100 50", "3: expected the name of the source that's exempt"),
+  )
+  with_tool(() => {
+    expect outcome_of("{lodge}\n{lines}\n") == refusal(1, "scene.txt:{message}")
+    expect read_file_bytes("map") is none
+  })
+}
+
+test "with no limit, an exemption adds nothing to the table" with scenarios {
+  printed = """
+    Address  dB(A)    63   125   250   500    1k    2k    4k    8k  Loudest source
+    Lodge     50.7  55.9  53.9  50.9  47.9  45.9  41.9  35.9  27.9  Pump (50.7)
+
+    """
+  with_tool(() => {
+    expect outcome_of("{lodge}\naddress Lodge: 100 50\nexempt Pump\n")
+      == CommandResult { stdout: printed }
   })
 }
 

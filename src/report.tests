@@ -130,3 +130,13 @@ test "each octave is judged by its own figure, even where dB(A) is within" {
     "Home Night {name} {61 + octave}.0 {60 + octave}.9 over by 0.1",
   ]
 }
+
+test "an exemption finds its source just when the table would print their names alike" {
+  (entered, named) = (each(Ending.all), each(Ending.all))
+  text = "area 0 0 9 9\n{source_line(entered, 0)}\nexempt Caf{named.text}"
+  if shown(entered) == shown(named) {
+    expect scene.parse(text).sources[0].is_exempt
+  } else {
+    expect scene.parse(text) fails scene.Mistake { line_number: 3, problem: :unknown_source }
+  }
+}

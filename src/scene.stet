@@ -1,5 +1,5 @@
-// Reads the officer's file, which has a line for each source, barrier, address, limit and zone.
-// README.md gives the format.
+// Reads the officer's file, which has a line for each source, barrier, address, limit, zone and
+// exemption. README.md gives the format.
 import unicode
 import ./acoustics { Barrier, Distance, Level, Loss, Source }
 import ./geometry { Coordinate, Point, Polygon, Segment }
@@ -15,7 +15,7 @@ pub fn Area.height(self) -> Int { @northeast.y - @southwest.y }
 
 pub type BarrierKind = wall | berm
 
-pub data NamedSource { name: Text, source: Source }
+pub data NamedSource { name: Text, source: Source, is_exempt: Bool = false }
 pub data NamedBarrier { name: Text, kind: BarrierKind, barrier: Barrier }
 pub data Address { name: Text, position: Point }
 
@@ -72,7 +72,7 @@ pub fn Soundscape.each_heard_at(self, listener: Point) -> List<Spectrum> {
 }
 
 pub table Problem   | message: Str {
-  unknown_keyword   | "a line begins with title, area, source, wall, berm, address, limit or zone"
+  unknown_keyword   | "a line begins with title, area, source, wall, berm, address, limit, zone or exempt"
   no_name           | "expected a name, a colon and then the numbers"
   numbers_twice     | "two colons are followed by numbers: give each entry or comment its own line"
   bad_number        | "expected a number with at most one decimal place"
@@ -93,6 +93,8 @@ pub table Problem   | message: Str {
   limit_name_used   | "the name is already used by an earlier limit"
   unknown_limit     | "there is no limit with the zone's name"
   second_unzoned    | "this limit has no zone, and nor has an earlier one"
+  no_exempt_name    | "expected the name of the source that's exempt"
+  unknown_source    | "there is no source with that name"
   second_title      | "there is already a title"
   second_area       | "there is already an area"
   no_area           | "there is no area line, to say what the map covers"
@@ -112,6 +114,9 @@ const ordinal_endings: List<Text> = ["st", "nd", "rd", "th"]
 data LimitEntry { limit: Limit, line_number: Int }
 data ZoneEntry { limit_name: Text, zone: Polygon, line_number: Int }
 
+// Likewise, an exemption may come before its source.
+data Exemption { source_name: Text, line_number: Int }
+
 // What has been read so far.
 type Draft {
   title: Text? = none,
@@ -122,6 +127,7 @@ type Draft {
   addresses: List<Address> = [],
   limits: Map<Text, LimitEntry> = Map(),  // by their names as they're printed
   zones: List<ZoneEntry> = [],
+  exemptions: List<Exemption> = [],
 }
   claim every named in @sources { @source_names.has(as_printed(named.name)) }
   claim have_distinct_names(@sources)
@@ -147,8 +153,20 @@ pub fn parse(text: Str) -> Scene {
     }
   }
 
-  Draft { title, area: given_area, sources, barriers, addresses, limits, zones, .. } = take draft
+  Draft {
+    title,
+    area: given_area,
+    sources: entered,
+    barriers,
+    addresses,
+    limits,
+    zones,
+    exemptions,
+    ..,
+  } = take draft
+
   ordinance = join_zones(limits, zones)
+  sources = mark_exempt(entered, exemptions)
   area = given_area else fail Mistake { line_number: none, problem: :no_area }
   if sources.is_empty() { fail Mistake { line_number: none, problem: :no_source } }
   Scene { title, area, sources, barriers, addresses, ordinance }
@@ -167,6 +185,18 @@ fn join_zones(take limits: Map<Text, LimitEntry>, zones: [ZoneEntry]) -> Ordinan
   }
 
   Ordinance { limits: entries.map(entry => entry.limit) }
+}
+
+fn mark_exempt(take sources: List<NamedSource>, exemptions: [Exemption]) -> List<NamedSource> {
+  var positions = Map<Text, Size>()
+  for position, named in sources { positions[as_printed(named.name)] = position }
+  for exemption in exemptions {
+    position = positions.get(as_printed(exemption.source_name))
+      else fail Mistake { line_number: exemption.line_number, problem: :unknown_source }
+    sources[position].is_exempt = true
+  }
+
+  sources
 }
 
 // Pasted text may have any of these, and an entry mustn't be lost in the comment that's above it.
@@ -191,6 +221,7 @@ fn Draft.add_line(edit self, line: Str, line_number: Int) {
     "address" => @addresses.push(parse_address(rest))
     "limit" => @add_limit(parse_limit(rest), line_number)
     "zone" => @zones.push(parse_zone(rest, line_number))
+    "exempt" => @exemptions.push(parse_exemption(rest, line_number))
     else => fail Problem.unknown_keyword
   }
 }
@@ -287,6 +318,11 @@ fn parse_zone(text: Str, line_number: Int) -> ZoneEntry {
   ZoneEntry { limit_name, zone: Polygon { corners }, line_number }
 }
 
+fn parse_exemption(text: Str, line_number: Int) -> Exemption {
+  source_name = parse_name(text) else fail Problem.no_exempt_name
+  Exemption { source_name, line_number }
+}
+
 // Reads "NAME: NUMBERS".
 fn parse_named(text: Str, fewest_numbers: Int) -> (Text, List<Number>) {
   (name, after) = split_name(text)
@@ -298,10 +334,13 @@ fn parse_named(text: Str, fewest_numbers: Int) -> (Text, List<Number>) {
 // The name, and what follows the last colon.
 fn split_name(text: Str) -> (Text, Str) {
   (before, some(after)) = text.cut_last(':') else fail Problem.no_name
-  name = unicode.trim(before)
-  if name.is_empty() { fail Problem.no_name }
+  name = parse_name(before) else fail Problem.no_name
+  (name, after)
+}
 
-  (name.replace("\t", " "), after)
+fn parse_name(text: Str) -> Text? {
+  name = unicode.trim(text)
+  if name.is_empty() { none } else { name.replace("\t", " ") }
 }
 
 // A name may have colons of its own, unless the entry could have ended after one of them. Then the

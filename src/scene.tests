@@ -67,6 +67,9 @@ test "each mistake is reported with its line" {
     ("zone A: 0 0 1 1 2 0 3", :zone_numbers),
     ("zone A: 0 0 1 1 2 100000000.1", :far_position),
     ("zone A: 0 0 1 1 2 0", :unknown_limit),
+    ("exempt", :no_exempt_name),
+    ("exempt \t\u{a0}", :no_exempt_name),
+    ("exempt A", :unknown_source),
   ]
   for (line, expected) in cases {
     expect parse("# first\n{line}") fails Mistake { line_number: 2, problem: expected }
@@ -211,4 +214,28 @@ test "a time's minutes are never taken for a figure" {
 test "a figure that can't be minutes needs no space before it" {
   line = each("limit Zone 2:60", "limit Zone 2:45.5", "limit Zone 25:45", "limit R1:45")
   expect parse("{sample}\n{line}").ordinance.limits.size == 1
+}
+
+test "an exemption marks just its source, from before it or after, and however often" {
+  fan = "source Café fan: 0 0  1  1 2 3 4 5 6 7 8"
+  line = each("exempt Café fan", "exempt\t Cafe\u{301}\tfan \u{a0}")
+  (before, after) = each((line, ""), ("", line), (line, "{line}\n{line}"))
+  var expected = parse("{sample}\n{fan}")
+  expect expected.sources.all(named => not named.is_exempt)
+
+  expected.sources[1].is_exempt = true
+  expect parse("{before}\n{sample}\n{fan}\n{after}") == expected
+}
+
+test "all the rest of an exemption's line is the name" {
+  name = each("Unit #3: 12 Elm St", "22:00 - 02:00", "Stop: 1 2", "exempt", "# 4")
+  site = parse("{sample}\nsource {name}: 1 2  3  1 2 3 4 5 6 7 8\nexempt {name}")
+  expect site.sources.map(named => named.is_exempt) == [false, true]
+}
+
+test "the first exemption that doesn't name a source exactly is the mistake" {
+  name = each("Bar", "bar: patio", "Bar:  patio", "Bar: patio:", "Bar: patio # why", "Fence")
+  expect parse(
+    "{sample}\nexempt Bar: patio\nexempt {name}\nexempt Other\nexempt {name}"
+  ) fails Mistake { line_number: 10, problem: :unknown_source }
 }
