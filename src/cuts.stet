@@ -13,19 +13,28 @@ pub data Breach { address: Size, band: Band, excess: Decibels }
 // What one source's operator is told.
 pub data Order { cut: Decibels, needed_for: Breach? }
 
+// The exempt sources exceed these figures by themselves, so no cuts could be enough.
+pub data OutOfReach { breaches: List<Breach> }
+
 // One for each source, in the scene's order.
 pub fn orders(scene: Scene) -> List<Order> {
-  spec ordered = result.map(order => order.cut)
-  claim result.size == scene.sources.size
+  claim if succeeds { result.size == scene.sources.size }
 
   // With every cut, nobody is over. With 0.1 dB less of any one, somebody is.
-  claim not is_anyone_over(listeners_in(scene), ordered)
-  claim every source, cut in ordered {
-    cut == 0
-      or (cut > 0 and is_anyone_over(listeners_in(scene), with_cut(ordered, source, cut - 0.1)))
+  claim if succeeds { not is_anyone_over(listeners_in(scene), cuts_in(result)) }
+  claim if succeeds {
+    every source, cut in cuts_in(result) {
+      cut == 0
+        or (cut > 0
+          and is_anyone_over(listeners_in(scene), with_cut(cuts_in(result), source, cut - 0.1)))
+    }
   }
 
   listeners = listeners_in(scene)
+  exempt = scene.sources.map(named => named.is_exempt)
+  breaches = exempt_breaches(listeners, exempt)
+  if not breaches.is_empty() { fail OutOfReach { breaches } }
+
   cuts = needed_cuts(listeners, scene.sources.size)
   parallel.filled_by(cuts.size, source => {
     cut = cuts[source]
@@ -33,6 +42,8 @@ pub fn orders(scene: Scene) -> List<Order> {
     Order { cut, needed_for: furthest_over(listeners, with_cut(cuts, source, 0)) }
   })
 }
+
+spec fn cuts_in(ordered: [Order]) -> [Decibels] { ordered.map(order => order.cut) }
 
 // An address. `alone` has what it hears of each source before any cut.
 data Listener { alone: List<Spectrum>, allowed: Allowed }
@@ -99,6 +110,23 @@ fn furthest_over(listeners: [Listener], cuts: [Decibels]) -> Breach? {
   }
 
   furthest
+}
+
+// The rows that would still be over if every source that isn't exempt were silent.
+fn exempt_breaches(listeners: [Listener], exempt: [Bool]) -> List<Breach> {
+  if not exempt.has(true) { return [] }  // Silence has no level.
+
+  shares = exempt.map(is_exempt => if is_exempt { 1.0 } else { 0.0 })
+  var breaches = List<Breach>()
+  for address, listener in listeners {
+    heard = listener.heard(shares)
+    for band in 0..band_count {
+      excess = listener.allowed.excess(heard, band) else continue
+      breaches.push(Breach { address, band, excess })
+    }
+  }
+
+  breaches
 }
 
 fn needed_cuts(listeners: [Listener], source_count: Size) -> List<Decibels> {

@@ -122,3 +122,17 @@ test "with no address, or none that has a limit, nothing is cut" {
   pump = "source Pump: 0 0  1  80 80 80 80 80 80 80 80"
   expect cuts_for("{pump}\nlimit Shops: 0\nzone Shops: 5 5 6 5 6 6\n{address}") == [0]
 }
+
+test "exempt sources that are each within a figure may be over it together" {
+  bar = each("", "source Bar: 0 0  1  80 0 0 0 0 0 0 0")
+  expect cuts_for("""
+    source Tram:      0 0  1  60 0 0 0 0 0 0 0
+    source Generator: 0 0  1  60 0 0 0 0 0 0 0
+    {bar}
+    exempt Tram
+    exempt Generator
+    address Far: 100 0
+    address Near: 1 0
+    limit Night: 200  62.9 - - - - - - -
+    """) fails OutOfReach { breaches: [Breach { address: 1, band: 1, excess: 0.1 }] }
+}

@@ -533,6 +533,35 @@ test "with no limit, an exemption adds nothing to the table" with scenarios {
   })
 }
 
+const ward = """
+  area 0 0 200 100
+  source Hospital generator: 60 50 5 80 78 75 72 70 66 60 52
+  source Bar: 150 50 5 80 78 75 72 70 66 60 52
+  address 8 Ward Street: 100 50
+  """
+
+// Worked by hand: 40 m is 18.1 dB down, so the generator alone is 56.8 dB(A), and 61.9 at 63 Hz.
+test "if the exempt sources alone are over, it says where, and gives no cuts" with scenarios {
+  text = "{ward}\nlimit Night: 55  61 61 - - - - - -\nexempt Hospital generator\n"
+  printed = """
+    Address        dB(A)    63   125   250   500    1k    2k    4k    8k  Loudest source
+    8 Ward Street   58.9  64.1  62.1  59.1  56.1  54.1  50.1  44.1  36.1  Hospital generator (56.8)
+
+    Address        Limit  Band   Level  Allowed  Verdict
+    8 Ward Street  Night  dB(A)   58.9     55.0  over by 3.9
+    8 Ward Street  Night  63      64.1     61.0  over by 3.1
+    8 Ward Street  Night  125     62.1     61.0  over by 1.1
+
+    No cuts are given, since the exempt sources alone put an address over.
+
+    Address        Band   Exempt sources alone
+    8 Ward Street  dB(A)  over by 1.8
+    8 Ward Street  63     over by 0.9
+
+    """
+  with_tool(() => { expect outcome_of(text) == CommandResult { stdout: printed } })
+}
+
 // The rest of these tests read the saved picture, and compare it with a calculation on paper.
 
 const street = """

@@ -72,8 +72,9 @@ fn verdict_cells(scene: Scene, allowed: Allowed, heard: Spectrum, band: Band) ->
 }
 
 fn cut_table(scene: Scene) -> Text {
+  orders = cuts.orders(scene) catch obstacle { return why_no_cuts(scene, obstacle.breaches) }
   var rows: List<List<Text>> = [["Source", "Cut", "Needed for"]]
-  for source, order in cuts.orders(scene) {
+  for source, order in orders {
     reason: Text = if order.needed_for is some(breach) {
       "{scene.addresses[breach.address].name}, {band_name(breach.band)}"
     } else {
@@ -84,4 +85,15 @@ fn cut_table(scene: Scene) -> Text {
   }
 
   unicode.format_table(rows, [:left, :right])
+}
+
+fn why_no_cuts(scene: Scene, breaches: [cuts.Breach]) -> Text {
+  var rows: List<List<Text>> = [["Address", "Band", "Exempt sources alone"]]
+  for breach in breaches {
+    name = scene.addresses[breach.address].name
+    rows.push([name, band_name(breach.band), "over by {breach.excess}"])
+  }
+
+  reason = "No cuts are given, since the exempt sources alone put an address over."
+  "{reason}\n\n{unicode.format_table(rows, [])}"
 }
