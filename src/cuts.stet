@@ -35,7 +35,7 @@ pub fn orders(scene: Scene) -> List<Order> {
   breaches = exempt_breaches(listeners, exempt)
   if not breaches.is_empty() { fail OutOfReach { breaches } }
 
-  cuts = needed_cuts(listeners, scene.sources.size)
+  cuts = needed_cuts(listeners, exempt)
   parallel.filled_by(cuts.size, source => {
     cut = cuts[source]
     if cut == 0 { return Order { cut, needed_for: none } }
@@ -129,18 +129,19 @@ fn exempt_breaches(listeners: [Listener], exempt: [Bool]) -> List<Breach> {
   breaches
 }
 
-fn needed_cuts(listeners: [Listener], source_count: Size) -> List<Decibels> {
-  claim result.size == source_count
+// This only ends if the exempt sources alone put nobody over.
+fn needed_cuts(listeners: [Listener], exempt: [Bool]) -> List<Decibels> {
+  claim result.size == exempt.size
   claim all_are_within(listeners, result)
   claim every source, cut in result {
     cut == 0 or (cut > 0 and is_anyone_over(listeners, with_cut(result, source, cut - 0.1)))
   }
 
-  var cuts = List.filled(source_count, Decibels(0))
+  var cuts = List.filled(exempt.size, Decibels(0))
 
   // Once is enough, but the claims then needn't rely on how the cuts were chosen.
   while furthest_over(listeners, cuts) is some(breach) {
-    cut_from(breach.excess, listeners, edit cuts)
+    cut_from(breach.excess, listeners, exempt, edit cuts)
   }
 
   while give_back(listeners, edit cuts) {}
@@ -149,7 +150,7 @@ fn needed_cuts(listeners: [Listener], source_count: Size) -> List<Decibels> {
 
 // The procedure's first part, from the greatest excess down. A cut raises no level, so a row that's
 // been passed can't be that far over again, and one pass takes all of an excess's steps in order.
-fn cut_from(greatest: Decibels, listeners: [Listener], edit cuts: [Decibels]) {
+fn cut_from(greatest: Decibels, listeners: [Listener], exempt: [Bool], edit cuts: [Decibels]) {
   claim every source, cut in cuts { cut >= (old cuts)[source] }
 
   var shares = cuts.map(share_left)
@@ -158,7 +159,7 @@ fn cut_from(greatest: Decibels, listeners: [Listener], edit cuts: [Decibels]) {
     target = Decibels.units(tenths)
     for address, listener in listeners {
       if last_excess[address] < target { continue }
-      last_excess[address] = listener.cut_below(target, edit cuts, edit shares)
+      last_excess[address] = listener.cut_below(target, exempt, edit cuts, edit shares)
     }
   }
 }
@@ -168,6 +169,7 @@ fn cut_from(greatest: Decibels, listeners: [Listener], edit cuts: [Decibels]) {
 fn Listener.cut_below(
   self,
   target: Decibels,
+  exempt: [Bool],
   edit cuts: [Decibels],
   edit shares: [F64],
 ) -> Decibels {
@@ -181,7 +183,7 @@ fn Listener.cut_below(
         break
       }
 
-      source = @loudest(band, shares)
+      source = @loudest(band, exempt, shares)
       cuts[source] += notch
       shares[source] = share_left(cuts[source])
       heard = @heard(shares)
@@ -191,9 +193,13 @@ fn Listener.cut_below(
   left
 }
 
-// Levels are rounded before they're compared, and on a tie it's the first.
-fn Listener.loudest(self, band: Band, shares: [F64]) -> Size {
-  powers = List.filled_by(shares.size, source => @alone[source].power_in(band) * shares[source])
+// The loudest source that isn't exempt. Levels are rounded before they're compared, and on a tie
+// it's the first.
+fn Listener.loudest(self, band: Band, exempt: [Bool], shares: [F64]) -> Size {
+  powers = List.filled_by(shares.size, source => {
+    if exempt[source] { 0.0 } else { @alone[source].power_in(band) * shares[source] }
+  })
+
   most = powers.max() else panic("a scene has a source")
   level = to_tenths(decibels(most))
 

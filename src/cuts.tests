@@ -36,7 +36,7 @@ fn levels_of(heard: Spectrum) -> List<Decibels> {
   [to_tenths(heard.level())] + heard.octaves.map(power => to_tenths(decibels(power)))
 }
 
-fn Street.most_exceeded(self, cuts: [Decibels]) -> Breach? {
+fn Street.rows_over(self, cuts: [Decibels]) -> List<Breach> {
   site = @lowered_by(cuts)
   var rows = List<Breach>()
   for address, home in site.addresses {
@@ -46,22 +46,27 @@ fn Street.most_exceeded(self, cuts: [Decibels]) -> Breach? {
     }
   }
 
-  rows.sorted_by(row => -row.excess).first_where(row => row.excess > 0)
+  rows.filter(row => row.excess > 0)
+}
+
+fn Street.most_exceeded(self, cuts: [Decibels]) -> Breach? {
+  @rows_over(cuts).sorted_by(row => -row.excess).first()
 }
 
 fn changed(cuts: [Decibels], source: Int, change: Decibels) -> List<Decibels> {
   List.filled_by(cuts.size, i => if i == source { cuts[i] + change } else { cuts[i] })
 }
 
-fn Street.orders_by_hand(self) -> List<Order> {
+fn Street.orders_by_hand(self, exempt: [Int] = []) -> List<Order> {
   var cuts = @no_cuts()
   while @most_exceeded(cuts) is some(row) {
     site = @lowered_by(cuts)
     alone = site.soundscape().each_heard_at(site.addresses[row.address].position)
     levels = alone.map(heard => levels_of(heard)[row.band])
-    cuts[
-      levels.find_where(level => levels.all(other => other <= level)) else panic("a source")
-    ] += 0.1
+    candidates = List.filled_by(cuts.size, i => i).filter(i => not exempt.has(i))
+    loudest = candidates.first_where(i => candidates.all(other => levels[other] <= levels[i]))
+      else panic("a source")
+    cuts[loudest] += 0.1
   }
 
   loop {
@@ -89,6 +94,27 @@ test "entered with its cuts, a scene has nobody over, and with 0.1 dB less of on
   expect street.most_exceeded(cuts) is none
   for i, cut in cuts {
     expect cut == 0 or (cut > 0 and street.most_exceeded(changed(cuts, i, -0.1)) is not none)
+  }
+}
+
+// The exempt sources are entered by themselves to see whether any cuts could be enough.
+test "with exemptions, the orders are still the procedure's, unless none could be enough" (
+  street: Street,
+  picks: (Place, Place),
+) {
+  exempt = [picks.0 % street.sources.size, picks.1 % street.sources.size]
+  var site = street.lowered_by(street.no_cuts()), kept = List<SourceEntry>()
+  for i, source in street.sources {
+    site.sources[i].is_exempt = exempt.has(i)
+    if exempt.has(i) { kept.push(source) }
+  }
+
+  alone = Street { ..street, sources: kept }
+  rows = alone.rows_over(alone.no_cuts())
+  if rows.is_empty() {
+    expect orders(site) == street.orders_by_hand(exempt)
+  } else {
+    expect orders(site) fails OutOfReach { breaches: rows }
   }
 }
 
@@ -135,4 +161,22 @@ test "exempt sources that are each within a figure may be over it together" {
     address Near: 1 0
     limit Night: 200  62.9 - - - - - - -
     """) fails OutOfReach { breaches: [Breach { address: 1, band: 1, excess: 0.1 }] }
+}
+
+// 60.0 dB rounds up once 40.64 dB is added to it.
+test "if an exempt source is just at the figure, the other comes down until it makes no odds" {
+  expect cuts_for("""
+    source Tram: 0 0  1  60 0 0 0 0 0 0 0
+    source Bar:  0 0  1  60 0 0 0 0 0 0 0
+    exempt Tram
+    address Home: 1 0
+    limit Night: 200  60 - - - - - - -
+    """)
+    == [0, 19.4]
+}
+
+test "if every source is exempt and nobody is over, nothing is cut" {
+  address = each("", "address Home: 1 0")
+  tram = "source Tram: 0 0  1  60 0 0 0 0 0 0 0"
+  expect cuts_for("{tram}\nexempt Tram\nlimit Night: 200  60 - - - - - - -\n{address}") == [0]
 }

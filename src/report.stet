@@ -75,13 +75,19 @@ fn cut_table(scene: Scene) -> Text {
   orders = cuts.orders(scene) catch obstacle { return why_no_cuts(scene, obstacle.breaches) }
   var rows: List<List<Text>> = [["Source", "Cut", "Needed for"]]
   for source, order in orders {
+    named = scene.sources[source]
+    if named.is_exempt {
+      rows.push([named.name, "-", "exempt"])
+      continue
+    }
+
     reason: Text = if order.needed_for is some(breach) {
       "{scene.addresses[breach.address].name}, {band_name(breach.band)}"
     } else {
       "-"
     }
 
-    rows.push([scene.sources[source].name, "{order.cut}", reason])
+    rows.push([named.name, "{order.cut}", reason])
   }
 
   unicode.format_table(rows, [:left, :right])
