@@ -20,6 +20,17 @@ pub data OutOfReach { breaches: List<Breach> }
 pub fn orders(scene: Scene) -> List<Order> {
   claim if succeeds { result.size == scene.sources.size }
 
+  // An exempt source is never given a cut.
+  claim if succeeds {
+    every source, named in scene.sources {
+      if named.is_exempt { result[source].cut == 0 }
+    }
+  }
+
+  // Orders are withheld just when the exempt sources alone put somebody over.
+  claim fails
+    == exempt_alone_are_over(listeners_in(scene), scene.sources.map(named => named.is_exempt))
+
   // With every cut, nobody is over. With 0.1 dB less of any one, somebody is.
   claim if succeeds { not is_anyone_over(listeners_in(scene), cuts_in(result)) }
   claim if succeeds {
@@ -112,8 +123,16 @@ fn furthest_over(listeners: [Listener], cuts: [Decibels]) -> Breach? {
   furthest
 }
 
+spec fn exempt_alone_are_over(listeners: [Listener], exempt: [Bool]) -> Bool {
+  shares = exempt.map(is_exempt => if is_exempt { 1.0 } else { 0.0 })
+  exempt.has(true)
+    and any listener in listeners { not listener.allowed.is_met_by(listener.heard(shares)) }
+}
+
 // The rows that would still be over if every source that isn't exempt were silent.
 fn exempt_breaches(listeners: [Listener], exempt: [Bool]) -> List<Breach> {
+  claim (result.size > 0) == exempt_alone_are_over(listeners, exempt)
+
   if not exempt.has(true) { return [] }  // Silence has no level.
 
   shares = exempt.map(is_exempt => if is_exempt { 1.0 } else { 0.0 })
@@ -132,16 +151,22 @@ fn exempt_breaches(listeners: [Listener], exempt: [Bool]) -> List<Breach> {
 // This only ends if the exempt sources alone put nobody over.
 fn needed_cuts(listeners: [Listener], exempt: [Bool]) -> List<Decibels> {
   claim result.size == exempt.size
+  claim every source, cut in result {
+    if exempt[source] { cut == 0 }
+  }
+
   claim all_are_within(listeners, result)
   claim every source, cut in result {
     cut == 0 or (cut > 0 and is_anyone_over(listeners, with_cut(result, source, cut - 0.1)))
   }
 
+  cuttable =
+    List.filled_by(exempt.size, source => Size(source)).filter(source => not exempt[source])
   var cuts = List.filled(exempt.size, Decibels(0))
 
   // Once is enough, but the claims then needn't rely on how the cuts were chosen.
   while furthest_over(listeners, cuts) is some(breach) {
-    cut_from(breach.excess, listeners, exempt, edit cuts)
+    cut_from(breach.excess, listeners, cuttable, edit cuts)
   }
 
   while give_back(listeners, edit cuts) {}
@@ -150,8 +175,9 @@ fn needed_cuts(listeners: [Listener], exempt: [Bool]) -> List<Decibels> {
 
 // The procedure's first part, from the greatest excess down. A cut raises no level, so a row that's
 // been passed can't be that far over again, and one pass takes all of an excess's steps in order.
-fn cut_from(greatest: Decibels, listeners: [Listener], exempt: [Bool], edit cuts: [Decibels]) {
+fn cut_from(greatest: Decibels, listeners: [Listener], cuttable: [Size], edit cuts: [Decibels]) {
   claim every source, cut in cuts { cut >= (old cuts)[source] }
+  claim every source, cut in cuts { cuttable.has(source) or cut == (old cuts)[source] }
 
   var shares = cuts.map(share_left)
   var last_excess = List.filled(listeners.size, greatest)  // Each can only have fallen since.
@@ -159,7 +185,7 @@ fn cut_from(greatest: Decibels, listeners: [Listener], exempt: [Bool], edit cuts
     target = Decibels.units(tenths)
     for address, listener in listeners {
       if last_excess[address] < target { continue }
-      last_excess[address] = listener.cut_below(target, exempt, edit cuts, edit shares)
+      last_excess[address] = listener.cut_below(target, cuttable, edit cuts, edit shares)
     }
   }
 }
@@ -169,11 +195,12 @@ fn cut_from(greatest: Decibels, listeners: [Listener], exempt: [Bool], edit cuts
 fn Listener.cut_below(
   self,
   target: Decibels,
-  exempt: [Bool],
+  cuttable: [Size],
   edit cuts: [Decibels],
   edit shares: [F64],
 ) -> Decibels {
   claim every source, cut in cuts { cut >= (old cuts)[source] }
+  claim every source, cut in cuts { cuttable.has(source) or cut == (old cuts)[source] }
 
   var heard = @heard(shares), left = Decibels(0)
   for band in 0..band_count {
@@ -183,7 +210,7 @@ fn Listener.cut_below(
         break
       }
 
-      source = @loudest(band, exempt, shares)
+      source = @loudest(band, cuttable, shares)
       cuts[source] += notch
       shares[source] = share_left(cuts[source])
       heard = @heard(shares)
@@ -193,24 +220,24 @@ fn Listener.cut_below(
   left
 }
 
-// The loudest source that isn't exempt. Levels are rounded before they're compared, and on a tie
-// it's the first.
-fn Listener.loudest(self, band: Band, exempt: [Bool], shares: [F64]) -> Size {
-  powers = List.filled_by(shares.size, source => {
-    if exempt[source] { 0.0 } else { @alone[source].power_in(band) * shares[source] }
-  })
+// Levels are rounded before they're compared, and on a tie it's the first.
+fn Listener.loudest(self, band: Band, among: [Size], shares: [F64]) -> Size {
+  claim among.has(result)
 
-  most = powers.max() else panic("a scene has a source")
+  powers = among.map(source => @alone[source].power_in(band) * shares[source])
+  most = powers.max() else panic("the exempt sources alone aren't over, so there's another")
   level = to_tenths(decibels(most))
 
   // Logarithms are slow, and a tenth of a decibel is under 3% of the power.
-  powers.find_where(power => power > 0.97 * most and to_tenths(decibels(power)) == level)
+  first = powers.find_where(power => power > 0.97 * most and to_tenths(decibels(power)) == level)
     else panic("one is the loudest")
+  among[first]
 }
 
 // One round of the procedure's second part. Returns whether it gave anything back.
 fn give_back(listeners: [Listener], edit cuts: List<Decibels>) -> Bool {
   claim cuts.size == (old cuts).size
+  claim every source, cut in cuts { cut <= (old cuts)[source] }
   claim if all_are_within(listeners, old cuts) { all_are_within(listeners, cuts) }
   claim if (old cuts).all(cut => cut >= 0) { cuts.all(cut => cut >= 0) }
   claim result or every source, cut in cuts {

@@ -51,6 +51,21 @@ pub proof fn limits_change_no_level(site: Scene, other: Ordinance, listener: Poi
   )
 }
 
+pub proof fn exemptions_change_no_level(site: Scene, other: List<NamedSource>, listener: Point) {
+  require differ_only_in_exemptions(site.sources, other)
+
+  claim identical(
+    Scene { ..site, sources: other }.soundscape().heard_at(listener),
+    site.soundscape().heard_at(listener),
+  )
+}
+
+spec fn differ_only_in_exemptions(sources: [NamedSource], others: [NamedSource]) -> Bool {
+  sources.size == others.size and every i, named in sources {
+    others[i].name == named.name and identical(others[i].source, named.source)
+  }
+}
+
 pub fn Soundscape.heard_at(self, listener: Point) -> Spectrum {
   // So what acoustics proves holds for the table.
   claim identical(result, acoustics.heard_at(listener, @sources, @barriers))
@@ -188,6 +203,8 @@ fn join_zones(take limits: Map<Text, LimitEntry>, zones: [ZoneEntry]) -> Ordinan
 }
 
 fn mark_exempt(take sources: List<NamedSource>, exemptions: [Exemption]) -> List<NamedSource> {
+  claim if succeeds { differ_only_in_exemptions(old sources, result) }
+
   var positions = Map<Text, Size>()
   for position, named in sources { positions[as_printed(named.name)] = position }
   for exemption in exemptions {
