@@ -51,6 +51,7 @@ that it won't overwrite, and 3 if the map or the table couldn't be written. A cl
 | `address NAME:` | x and y |
 | `limit NAME:` | the most that's allowed in dB(A), and optionally in all eight unweighted octaves, with `-` for one that has no figure |
 | `zone NAME:` | the x and y of three or more corners of the ground where the limit NAME applies |
+| `exempt NAME` | none: the source NAME can't be ordered down |
 
 Lengths are in meters, with x to the east and y to the north. Every number has at most one decimal
 place. A scene needs one area and at least one source. Each entry or comment needs a line of its own.
@@ -95,8 +96,8 @@ printed, is above the figure. Where no limit applies, the verdict is `no limit`.
 A cut lowers all eight of a source's levels alike. The cuts come from this procedure, with every level
 rounded to a tenth before it's compared:
 1. Start with no cuts. While any figure is exceeded at any address, take the one exceeded by most (on a
-   tie, the earlier row). Cut 0.1 dB more from the source that's now loudest there in that band (on a
-   tie, the first).
+   tie, the earlier row). Cut 0.1 dB more from the source that's now loudest there in that band, of
+   those that aren't exempt (on a tie, the first).
 2. Then go through the sources in order, giving each 0.1 dB of its cut back if nothing is then over.
    Repeat until a round gives nothing back.
 
@@ -106,6 +107,33 @@ a tie, the earlier row).
 The map shows the levels before any cuts. Ground where an address would be over in any band is hatched,
 and an address that's over is a red diamond with an exclamation mark. Each zone has a dashed outline,
 with its limit's name and dB(A) figure inside if there's room. The key gives the limit that has no zone.
+
+## Exempt sources
+
+    exempt Hospital generator
+
+says that a source can't be ordered down. The rest of the line, without the spaces at its ends, is the
+source's name. The line may come before its source, and may be repeated. One with no name, or with a
+name that no source has, is a mistake in the scene, even if there's no limit.
+
+An exempt source is heard like any other. It counts in every level and verdict and on the map, and can
+be an address's loudest source. But it's never cut, so the others may have to come down further. Its
+row reads like this, even when nobody is over:
+
+    Source              Cut  Needed for
+    Hospital generator    -  exempt
+    Bar                 2.7  8 Ward Street, dB(A)
+
+If the exempt sources alone put an address over, no cuts could be enough, and none are given for any
+source. The levels, verdicts and map are as usual, and it exits with 0. In place of the cuts, it lists
+each address and band that's out of reach:
+
+    No cuts are given, since the exempt sources alone put an address over.
+
+    Address        Band   Exempt sources alone
+    8 Ward Street  dB(A)  over by 1.8
+
+To get cuts for the other addresses, run the scene again without the ones that are listed.
 
 ## The map's labels
 A source's or an address's label stands alone only if every other source and address is at least
@@ -159,14 +187,18 @@ proofs need is checked at run time, as the scene is read.
 **Limits and cuts.** These are proved:
 - In each band, a place is given the lowest figure of the limits that apply there, and on a tie the
   earlier limit's. Whether it's in a zone is only tested.
+- Cuts are given unless the exempt sources alone put an address over, and then they never are.
 - With every source's cut, no address has a rounded level above its figure in any band.
 - No cut is negative, and with 0.1 dB less of any one that isn't zero, some address is over.
-- Changing a scene's limits and zones never changes the power at any point.
+- A source that's marked as exempt is never cut. That an `exempt` line marks the right source is only
+  tested.
+- Changing a scene's limits and zones, or which sources are exempt, never changes the power at any
+  point. That exemptions leave the printed verdicts and the picture alone is only tested.
 
-The two about cuts take each address's lowered levels as the program works them out. That those are
-the levels of a scene that's entered with the cuts taken off is only tested. So is that the procedure
-ends, and that the cuts and "Needed for" are just what it gives, against a version that takes one step
-at a time.
+Those about who is over take each address's lowered levels as the program works them out. That those
+are the levels of a scene that's entered with the cuts taken off, or with just the exempt sources, is
+only tested. So is that the procedure ends, and that the cuts and "Needed for" are just what it gives,
+against a version that takes one step at a time.
 
 **Files.** It's proved that the map is only saved after the system has said that its path isn't the
 scene's file. And if the system says that an ordinary file with something in it is there, it's proved
