@@ -152,65 +152,69 @@ barrier's ends. A source or an address that's exactly on a barrier isn't shielde
 at least 0.1 m to one side.
 
 ## What's proved, and what's tested
-**Sound.** These are proved for the sound power at any point, from all of a scene's sources and
-barriers, rounding included:
-- Sources together have no less A-weighted power than any one of them.
-- Up to a million sources together have at most their number times the loudest one's A-weighted
-  power, which is 10 log10 of their number in decibels. Rounding may add less than 0.000001 dB.
+The proofs are about what's worked out from a scene once it has been read. That each line is read as
+you meant it, and that the answers are then printed and drawn correctly, is only tested.
+
+**Sound.** These are proved for the sound power at any point, with all of a scene's sources and
+barriers:
+- Sources together are never quieter, in A-weighted power, than any one of them.
+- Nor are they louder than the loudest one times their number, which is 10 log10 of their number in
+  decibels. That's for up to a million sources, and to within 0.000001 dB. Printed levels are rounded
+  to a tenth, so they can pass it by 0.1 dB.
 - Adding barriers never raises the A-weighted power, nor the power in any octave.
 - In each octave, a source loses just what the most effective barrier in its way takes off, and
   nothing if none is in its way.
-- Skipping the barriers that are far from a part of the map never changes the power there.
+- The map skips barriers that can't be in the way, to save time, and that never changes the power.
+- Limits, zones and exemptions never change the power.
 
-Those proofs begin and end with powers, and don't say that the powers are the right ones. Turning
-decibels into powers and back, the falloff with distance and the A-weighting are only tested, against
-a calculation in decibels. The first three rules are tested in decibels too, and the first and third
-on the map's pixels. That each source's power and each barrier's share are in the range that the
-proofs need is checked at run time, as the scene is read.
+It isn't proved that the powers are the right ones. Turning decibels into powers and back, the falloff
+with distance and the A-weighting are only tested, against a calculation in decibels. The proofs also
+need each source's level and each barrier's loss to be in range, which is checked on every run.
 
 **Barriers.** These are proved:
-- A path crosses a barrier exactly when algebra says that they meet, between the path's ends and
-  anywhere on the barrier, and they aren't parallel.
+- A path crosses a barrier just when it meets the barrier at an angle. Meeting it at one of the path's
+  own ends doesn't count.
 - A path crosses a barrier, or doesn't, whichever end of either comes first.
 - A path that cuts through a barrier's very end crosses it, so nothing slips through a joint.
 - No path gets from inside a triangle of barriers to outside it without crossing one. Rings of other
   shapes are only tested.
 
-**Bands.** These are proved:
-- The contours are at `--lowest` and at every `--step` above it that isn't past `--highest`, and
-  those are the contours that the drawing code is given.
-- A level's band lies between the right two contours, and never falls as the level rises, whether
-  that's before or after it's rounded to the nearest tenth.
-- A pixel is never put on the wrong side of a contour, going by its smoothed level. Its color, and
+**The map's bands.** These are proved:
+- The drawing code is given contours at `--lowest`, and at every `--step` above it that isn't past
+  `--highest`.
+- A level's band lies between the right two contours, and never falls as the level rises, before or
+  after it's rounded to a tenth.
+- A pixel's smoothed level is never counted on the wrong side of a contour. The pixel's color, and
   where the lines are drawn, are only tested.
 
 **Limits and cuts.** These are proved:
-- In each band, a place is given the lowest figure of the limits that apply there, and on a tie the
-  earlier limit's. Whether it's in a zone is only tested.
-- Cuts are given unless the exempt sources alone put an address over, and then they never are.
-- With every source's cut, no address has a rounded level above its figure in any band.
-- No cut is negative, and with 0.1 dB less of any one that isn't zero, some address is over.
-- A source that's marked as exempt is never cut. That an `exempt` line marks the right source is only
-  tested.
-- Changing a scene's limits and zones, or which sources are exempt, never changes the power at any
-  point. That exemptions leave the printed verdicts and the picture alone is only tested.
+- For dB(A) and each octave, a place is given the lowest figure of the limits that apply there, and on
+  a tie the earlier limit's. Whether it's in a zone is only tested.
+- Cuts are withheld just when the exempt sources alone put an address over.
+- When cuts are given, they leave no listed address over any figure.
+- No cut is negative, and none could be 0.1 dB less without putting an address over.
+- An exempt source is never cut.
 
-Those about who is over take each address's lowered levels as the program works them out. That those
-are the levels of a scene that's entered with the cuts taken off, or with just the exempt sources, is
-only tested. So is that the procedure ends, and that the cuts and "Needed for" are just what it gives,
-against a version that takes one step at a time.
+In those proofs, "over" goes by the levels that the code for the cuts works out for itself. These are
+only tested:
+- Those levels are the ones that the table would print for the scene with its cuts taken off, or with
+  just its exempt sources.
+- The procedure always finishes, without a crash.
+- The cuts are the very ones that its two steps give, and "Needed for" names the right row. So the
+  proofs don't say how the burden is shared among the sources.
+- The table of verdicts is right, and exemptions change neither it nor the picture.
 
-**Files.** It's proved that the map is only saved after the system has said that its path isn't the
-scene's file. And if the system says that an ordinary file with something in it is there, it's proved
-that the map is only saved if that file's first line is `P6`. Another program could still change the
-file between the look and the save. That an older map does get replaced is only tested.
+**Files.** It's proved that the map is never saved over the scene, and that it only replaces an
+ordinary file that's empty or whose first line is `P6`. That goes by what the system says when the
+program looks, so another program could still change the file before the save. That an older map does
+get replaced is only tested.
 
-**Names.** It's proved that no two sources of an accepted scene have the same name. That names are
-compared just as the table prints them, and that different ones are accepted, is only tested. So is
-that limits' names differ.
+**Names.** It's proved that no two sources of an accepted scene have the same name. It's only tested
+that a repeated name is reported as a mistake, that different names are accepted, that names are
+compared as the table prints them, and that limits' names differ.
 
-**The rest is only tested:** reading the scene and the options, the tables, the grid, and everything
-that's drawn. The tests read the picture back from its pixels. They look up each pixel's color in the
+**The rest is only tested,** including the options, the map's smoothing, and everything that's
+drawn. The tests read the picture back from its pixels. They look up each pixel's color in the
 legend, and compare that, the contours' numbers and the addresses' labels with a calculation on
 paper. They compare the hatching with the verdicts of addresses put under it. They measure how near
 each label is to every symbol, or follow its line. They read with the program's own font, so each of
