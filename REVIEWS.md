@@ -81,3 +81,67 @@ I tried each of these. All but the last two are as README.md or NOTES.md says.
   name, as pasted text may have, is accepted, and adds 3 dB.
 - **A time's seconds can be taken for a figure that was left out.** `limit Night 22:00:00-07:00:00` is
   accepted as a limit of 0 dB. Without the seconds, it's refused.
+
+## 2027-01-07, a second look (d9031db)
+The code hasn't changed since the review above, so its four bugs are still open.
+
+**What I tried.** I looked mostly at the picture. In 1,000 random scenes, from 0.1 m to over 1,000 km
+across, with thin areas, far-off corners and all four options varied, nothing panicked. Of 75,000
+pixels away from contours and shadows' edges, none had a band's color other than the one that a
+separate model and the legend give. I looked at maps of terraces, walls side by side, a courtyard and
+a flat over a bar. A town of 10,000 walls and 2,500 addresses took 10 s. I also tried a scene that's
+cut short, piped in or not UTF-8, a closed output, and odd paths for the map, such as `/dev/stdout`
+and `missing/../other.txt`. No file that had something in it was harmed.
+
+### Bugs, worst first
+**1. Two walls side by side are given each other's names.**
+
+    area 0 0 1500 1000
+    source Bar: 400 600 3 88 83 76 76 74 70 63 54
+    wall Bar's screen: 300 700 500 700 10
+    wall School fence: 300 708 500 708 3
+
+NOTES.md says that a barrier is named beside its middle. The screen is the southern wall, so its name
+belongs to the south, and the fence's to the north, and there's room for both. The map shows two
+separate walls, with "Bar's screen" written along the north side of the school's fence, and "School
+fence" along the south side of the bar's screen. Each name has the other wall between it and its own,
+so a committee would take each wall for the other. With two such walls that run north, at x = 750 and
+758, both names are written beside the eastern one.
+
+**2. Zones that are nowhere near the map turn seconds into minutes.** Add a city's zoning to
+examples/canal-street.txt, as the lines that this prints, and run it with `--size 5000`:
+
+    awk 'BEGIN {
+      print "limit Homes: 45"; print "limit Shops: 60"
+      for (z = 0; z < 2000; z++) {
+        s = "zone Shops:"; x = z % 45 * 200 - 4000; y = int(z / 45) * 200 - 4000
+        for (i = 0; i < 100; i++) s = s " " (x + int(90 * cos(i * 0.0628))) " " (y + int(90 * sin(i * 0.0628)))
+        print s
+      }
+    }'
+
+It should take seconds. With just the six zones that are on or near the map, it takes 1.7 s on four
+cores, and gives the same picture and tables, byte for byte. With all 2,000 it took 180 s, and printed
+nothing meanwhile. It took 62 s with `--size 3000`, and 7 s at the default size. This isn't bug 3
+above, since there are only four sources and six addresses.
+
+### For the owner to decide
+I tried each of these. README.md or NOTES.md allows the first two, and neither rules out the rest.
+- **In a terrace, a label's line can come out of the wrong house.** Take `area 0 0 900 600`, Bar's
+  levels at 450 250, and 1, 3, 5 and 7 Elm St at x = 440, 448.5, 457 and 465.5, with y = 300. Four
+  houses can be told apart, but number 5's line runs under number 7, and seems to start there. They're
+  just under 10 pixels apart, so they count as one symbol.
+- **The worst-off address may have no red diamond.** With bug 1's area and Bar's levels at 750 500,
+  `address Flat: 752 500` is over a limit of 60 by 22.1, but the bar's symbol hides its own. Its label
+  gives the level, and doesn't say that it's over.
+- **Only the first of two separate barriers with one name is named.** A second `wall Fence`, 100 m
+  from the first and with room all around it, has no label.
+- **A source that's joined onto the title's line is lost.** `title Friday source Club: 60 10 5 90 90 90
+  90 90 90 90 90` is accepted as a title, so the club is in no level, verdict or cut. Only the map's
+  heading shows the slip.
+- **A scene that's cut short in its last number is accepted.** `limit Homes: 70` becomes a limit of 7,
+  with a cut of 61.9 dB where none was due. The only sign is that the last line has no line break.
+- **A contour's number can run on from a label.** With `area 0 0 300 200`, Bar's levels at 150 40 and
+  `address 4 Mill Lane: 120 120`, the map reads "4 Mill Lane: 49.5 50", the last a little smaller.
+- **The tables are lost if they're sent to the map's own file.** `noise-map scene.txt out > out` exits
+  with 0, and leaves only the picture.
