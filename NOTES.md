@@ -1,11 +1,7 @@
 # Notes
 
 ## Open questions
-- What should be ordered when the exempt sources alone put an address over? The ticket's step 1 would
-  never end, and any Cuts table would break rule 10 or rule 13. Both are kept: the levels, verdicts
-  and map are as usual, but no cuts are given, and the rows that can't be met are listed instead. So
-  one such address holds up the orders for the whole scene. Giving cuts for the other rows would need
-  an exception to rule 10, and a ruling on what the other sources owe that address.
+None.
 
 ## Rules that must always hold
 1. Sources together are never quieter than the loudest of them alone.
@@ -23,6 +19,8 @@
 12. Limits and zones never change a level.
 13. An exempt source is never given a cut.
 14. Exempting a source never changes a level, a verdict or the map.
+15. If the exempt sources alone put an address over, no cuts are given, the rows that are out of reach
+    are listed, and it exits with 0. So rule 10 has no exception.
 
 ## Other rules
 - A path through several barriers loses the largest of their losses in each band, and not their sum.
