@@ -710,6 +710,51 @@ test "an exemption changes no level, no verdict and no pixel" with scenarios {
   })
 }
 
+test "a mistyped entry with a note is a mistake, and so is a name that looks like one"
+    with scenarios {
+  start = "area 0 0 100 100\nsource Bar: 10 10 5 80 80 80 80 80 80 80 80"
+  line = each(
+    "wall Screen: 60.25 0 60.25 20 10  # was: 30 0 30 20 10",
+    "address Home: 52, 84  # was: 12 10",
+    "source Club: -.5 10 5 90 90 90 90 90 90 90  # last week: 60 10 5 70 70 70 70 70 70 70 70",
+    "address Flat: 2nd floor: 52 84",
+  )
+  message = "two colons are followed by numbers: give each entry or comment its own line, "
+    + "or reword the name so that no number follows a colon in it"
+  with_tool(() => {
+    expect outcome_of("{start}\n{line}\naddress Home: 50 10\nlimit Homes: 60\n")
+      == refusal(1, "scene.txt:3: {message}")
+    expect read_file_bytes("map") is none
+  })
+}
+
+test "a name may have a time, or a colon that a word follows" with scenarios {
+  text = """
+    area 0 0 100 100
+    source Bar at 23:30: 10 10 5 80 80 80 80 80 80 80 80
+    source Tram stop: east: 90 90 10 72 68 64 62 60 56 50 42
+    wall Fence 2:30 0 30 20 10
+    address Block A: Flat 2: 50 10
+    address Flat #2: 52 84
+    limit Night: 22:00-07:00: 60
+    """
+  printed = """
+    Address          dB(A)    63   125   250   500    1k    2k    4k    8k  Loudest source
+    Block A: Flat 2   59.1  55.5  53.7  52.7  52.5  52.3  52.1  52.0  51.9  Bar at 23:30 (58.9)
+    Flat #2           62.8  61.5  58.9  57.1  56.6  56.2  55.7  55.5  55.4  Bar at 23:30 (62.4)
+
+    Address          Limit               Band   Level  Allowed  Verdict
+    Block A: Flat 2  Night: 22:00-07:00  dB(A)   59.1     60.0  within
+    Flat #2          Night: 22:00-07:00  dB(A)   62.8     60.0  over by 2.8
+
+    Source           Cut  Needed for
+    Bar at 23:30     3.3  Flat #2, dB(A)
+    Tram stop: east  0.0  -
+
+    """
+  with_tool(() => { expect outcome_of(text) == CommandResult { stdout: printed } })
+}
+
 // The rest of these tests read the saved picture, and compare it with a calculation on paper.
 
 const street = """
