@@ -125,6 +125,88 @@ test "nothing that follows an entry on its line changes what was entered" (note:
   }
 }
 
+// What may go wrong with one of an entry's numbers. `before` and `after` are typed around it.
+table Slip      | before: Str | after: Str {
+  more_decimals | ""          | ".25"
+  comma         | ""          | ","
+  unit          | ""          | "m"
+  ordinal       | ""          | "th"
+  bare_fraction | "-."        | "5"
+  two_signs     | "+-"        | ""
+  loose_sign    | "- "        | ""
+  printed_minus | "\u{2212}"  | ""
+}
+
+test "however an entry's numbers are mistyped or cut short, a note's never take their place" (
+  slips: [Slip?; 11],
+  kept: u8,
+) {
+  (start, count) =
+    each(("source Pump", 11), ("wall Fence", 5), ("address Home", 2), ("limit A", 1), ("zone A", 6))
+  gap = each("", " ", " \t\u{a0}")
+  good = List.filled_by(count, i => "{i + 1}")
+  typed = List.filled_by(Int(kept) % count + 1, i => {
+    if slips[i] is some(slip) { "{slip.before}{good[i]}{slip.after}" } else { good[i] }
+  })
+
+  expect parse("{sample}\n{start}:{gap}{typed.join(" ")}  # was: {good.join(" ")}") fails Mistake {
+    line_number: 9,
+    problem: :numbers_twice,
+  }
+}
+
+table Joint  | text: Str {
+  space      | " "
+  colon      | ":"
+  with_space | ":  "
+  with_sign  | ": +"
+  with_point | ":-."
+}
+
+table Piece | text: Str    | is_number: Bool {
+  word      | "Flat 2"     | false
+  hashed    | "#2"         | false
+  time      | "23:30"      | false
+  hours     | "22:00-7:00" | false
+  seconds   | "22:00:30"   | false
+  number    | "12"         | true
+  ordinal   | "2nd"        | true
+  not_time  | "25:61"      | true
+}
+
+type Pieces = List<(Joint, Piece)> where it.size <= 3
+
+test "any entry's name is refused just if a number that isn't a time follows a colon in it" (
+  pieces: Pieces,
+) {
+  name = "Unit" + pieces.map(((joint, piece)) => " B{joint.text}{piece.text}").join("")
+  is_mistake = pieces.any(((joint, piece)) => {
+    piece is :not_time or (piece.is_number and joint is not :space)
+  })
+
+  lines = each(
+    "source {name}: 1 2  3  1 2 3 4 5 6 7 8",
+    "berm {name}: 1 2 3 4  5",
+    "address {name}: 1 2",
+    "limit {name}: 45",
+    "zone {name}: 0 0 9 0 9 9\nlimit {name}: 45",
+  )
+  mistake: Mistake? = {
+    _ = parse("{sample}\n{lines}")
+    none
+  } catch found {
+    found
+  }
+
+  expect mistake
+    == if is_mistake { Mistake { line_number: 9, problem: :numbers_twice } } else { none }
+}
+
+test "a whole entry after a colon is a mistake, even if it begins like a time's minutes" {
+  line = each("wall Fence 2:30 0 30 20 10  # was: 5 0 5 20 10", "address Flat 2:30 40  # was: 5 8")
+  expect parse("{sample}\n{line}") fails Mistake { line_number: 9, problem: :numbers_twice }
+}
+
 test "a name may have colons and numbers of its own" {
   name = each("Flat 2: 10 5th Avenue", "Bar, 23:00, 5 Jan", "Unit #3: 12 Elm St", "22:00 - 02:00")
   site = parse("{sample}\naddress {name}: 1 2\nsource {name}: 1 2  3  1 2 3 4 5 6 7 8")
