@@ -1,7 +1,9 @@
 # Notes
 
 ## Open questions
-None.
+- Should a name that ends in a number need a space after its colon? Without one, the colon can look
+  like a time's, which the rule for names lets through. So `address Flat 2:52, 84  # was: 12 10` is
+  still put at 12 10. It's left so, since the ticket asked for one simple rule.
 
 ## Rules that must always hold
 1. Sources together are never quieter than the loudest of them alone.
@@ -36,10 +38,12 @@ None.
 - A source's levels are from -100 to 200 dB, a loss is from 0 to 200 dB, and a position is within
   100,000 km of the origin on each axis. A barrier's ends have to differ.
 - A line of the scene may end with any of Unicode's line breaks, such as a lone CR.
-- A name may have colons, but the line is refused if one of them is followed by a whole entry's
-  worth of numbers, as in `address Home: 52 84  # was: 5 8`. In a limit's name, a time such as 7:00,
-  22:00 or 22:00:30 isn't a number. Nor are its minutes taken for a figure that was left out, so
-  `limit Homes 22:00-07:00` is refused, and `limit Zone 2:45` needs a space after its colon.
+- In README.md's rule for a colon in a name, the spaces, signs and points may come in any order, and
+  a printed minus (−) is a sign. A time is like 7:00, 22:00 or 22:00:30, with no letter just before it.
+- Except in a limit's name, even a time's colon mustn't be followed by a whole entry's worth of
+  numbers, as in `address Flat 2:30 40  # was: 5 8`.
+- A time's minutes aren't taken for a figure that was left out, so `limit Homes 22:00-07:00` is
+  refused, and `limit Zone 2:45` needs a space after its colon.
 - Sources' and limits' names are compared as the table prints them, and that's how a zone finds its
   limit, and an `exempt` line its source. So a tab is a space, all other control characters are alike,
   and an é is the same as an e with a separate accent. Two spaces aren't one.

@@ -56,6 +56,11 @@ that it won't overwrite, and 3 if the map or the table couldn't be written. A cl
 Lengths are in meters, with x to the east and y to the north. Every number has at most one decimal
 place. A scene needs one area and at least one source. Each entry or comment needs a line of its own.
 
+A line is a mistake if a colon inside its name is followed by a digit, after any spaces, sign or
+decimal point. That's how a mistyped entry looks with a note after it, as in
+`address Home: 52, 84  # was: 12 10`. A time of day, such as 23:30 or 22:00-07:00, doesn't count. So
+`Flat: 2nd floor` is refused, but `Block A: Flat 2` and `Bar at 23:30` are good names.
+
 Each source needs a name of its own, so that one machine isn't counted twice. Capitals and accents
 count as differences. Give twin machines two names. Barriers and addresses may share any name.
 

@@ -89,7 +89,7 @@ pub fn Soundscape.each_heard_at(self, listener: Point) -> List<Spectrum> {
 pub table Problem   | message: Str {
   unknown_keyword   | "a line begins with title, area, source, wall, berm, address, limit, zone or exempt"
   no_name           | "expected a name, a colon and then the numbers"
-  numbers_twice     | "two colons are followed by numbers: give each entry or comment its own line"
+  numbers_twice     | "two colons are followed by numbers: give each entry or comment its own line, or reword the name so that no number follows a colon in it"
   bad_number        | "expected a number with at most one decimal place"
   area_numbers      | "an area has 4 numbers: west, south, east and north"
   source_numbers    | "a source has 11 numbers: x, y, the reference distance and 8 levels"
@@ -305,11 +305,11 @@ fn parse_address(text: Str) -> Address {
 fn parse_limit(text: Str) -> Limit {
   (name, after) = split_name(text)
   masked = without_times(text)
-  (masked_name, masked_after) = split_name(masked)
+  (_, masked_after) = split_name(masked)
 
   // Otherwise "Night: 22:00-07:00", with its figure left out, would be a limit of 0 dB.
   if masked_after != after { fail Problem.no_name }
-  if could_end_in(masked_name, fewest_numbers: 1) { fail Problem.numbers_twice }
+  if has_number_after_colon(name) { fail Problem.numbers_twice }
 
   words = unicode.words(after)
   if words.size != 1 and words.size != 1 + octave_count { fail Problem.limit_numbers }
@@ -343,7 +343,9 @@ fn parse_exemption(text: Str, line_number: Int) -> Exemption {
 // Reads "NAME: NUMBERS".
 fn parse_named(text: Str, fewest_numbers: Int) -> (Text, List<Number>) {
   (name, after) = split_name(text)
-  if could_end_in(name, fewest_numbers) { fail Problem.numbers_twice }
+  if has_number_after_colon(name) or could_end_in(name, fewest_numbers) {
+    fail Problem.numbers_twice
+  }
 
   (name, parse_numbers(after))
 }
@@ -360,8 +362,20 @@ fn parse_name(text: Str) -> Text? {
   if name.is_empty() { none } else { name.replace("\t", " ") }
 }
 
-// A name may have colons of its own, unless the entry could have ended after one of them. Then the
-// rest is a note or another entry, whose numbers mustn't be used.
+// A name may have colons of its own. But a number after one may be the entry's, however mistyped,
+// and then the rest is a note or another entry, whose numbers mustn't be used.
+fn has_number_after_colon(name: Str) -> Bool {
+  // With the colon that ends the name, a time's seconds aren't taken for a figure.
+  without_times("{name}:").split(':').list()[1..].any(starts_with_number)
+}
+
+fn starts_with_number(text: Str) -> Bool {
+  (_, rest) = unicode.split_prefix_where(text, c => c.is_space() or c is '+' | '-' | '−' | '.')
+  rest.bytes is ['0'..='9', ..]
+}
+
+// An entry's own colon may look like a time's, as in "Fence 2:30 0 30 20 10". So no colon at all
+// may be followed by a whole entry's worth of numbers.
 fn could_end_in(name: Str, fewest_numbers: Int) -> Bool {
   name.split(':').list()[1..].any(part => count_leading_numbers(part) >= fewest_numbers)
 }
@@ -378,7 +392,13 @@ fn without_times(text: Str) -> Text {
 
     // What follows the last colon is a figure, and not seconds.
     is_time = is_sixtieths and (is_hours or (follows_time and i < parts.size - 1))
-    masked = if is_time { "{before}time{after}" } else { "{masked}:{parts[i]}" }
+    if is_time {
+      masked.truncate(before.size)
+      masked.add("time{after}")
+    } else {
+      masked.add(":{parts[i]}")
+    }
+
     follows_time = is_time and after.is_empty()
   }
 

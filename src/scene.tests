@@ -37,6 +37,9 @@ test "each mistake is reported with its line" {
     ("tree Oak: 1 2", :unknown_keyword),
     ("address 1 2", :no_name),
     ("address : 1 2", :no_name),
+    ("address Flat 2: 10 5th Avenue: 1 2", :numbers_twice),
+    ("address Unit #3: 12 Elm St: 1 2", :numbers_twice),
+    ("source Stop: 1 2: 1 2  3  1 2 3 4 5 6 7 8", :numbers_twice),
     ("address A: 1 two", :bad_number),
     ("address A: 1 2.25", :bad_number),
     ("address A: 1 NaN", :bad_number),
@@ -208,7 +211,13 @@ test "a whole entry after a colon is a mistake, even if it begins like a time's 
 }
 
 test "a name may have colons and numbers of its own" {
-  name = each("Flat 2: 10 5th Avenue", "Bar, 23:00, 5 Jan", "Unit #3: 12 Elm St", "22:00 - 02:00")
+  name = each(
+    "Flat 2: No. 10",
+    "Bar, 23:00, 5 Jan",
+    "Unit #3: Elm St",
+    "22:00 - 02:00",
+    "At 9:15 5th Ave",
+  )
   site = parse("{sample}\naddress {name}: 1 2\nsource {name}: 1 2  3  1 2 3 4 5 6 7 8")
   expect site.addresses[1] == Address { name, position: point(10, 20) }
   expect site.sources[1].name == name
@@ -310,7 +319,7 @@ test "an exemption marks just its source, from before it or after, and however o
 }
 
 test "all the rest of an exemption's line is the name" {
-  name = each("Unit #3: 12 Elm St", "22:00 - 02:00", "Stop: 1 2", "exempt", "# 4")
+  name = each("Unit #3: Elm St", "22:00 - 02:00", "Stop: A 1 2", "exempt", "# 4")
   site = parse("{sample}\nsource {name}: 1 2  3  1 2 3 4 5 6 7 8\nexempt {name}")
   expect site.sources.map(named => named.is_exempt) == [false, true]
 }
