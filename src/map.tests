@@ -194,6 +194,38 @@ test "a barrier that only grazes the map's corner is named" {
   expect lone_map(81, 81, "wall Bank: 79 -1 89 4  0").find("Bank", :small).size == 1
 }
 
+test "of two walls side by side, each is named on its own outer side" {
+  reader = Reader(
+    map_of(
+      """
+        area 0 0 1500 1000
+        source Bar: 400 600 3 88 83 76 76 74 70 63 54
+        wall Bar's screen: 300 700 500 700 10
+        wall School fence: 300 708 500 708 3
+        wall West wall: 750 400 750 600 10
+        wall East wall: 758 400 758 600 3
+        address School: 400 800
+        """,
+      1000,
+    )
+  )
+
+  // A pixel is 1.5 m.
+  expect reader.find("Bar's screen", :small).map(label => label.center().y > 200) == [true]
+  expect reader.find("School fence", :small).map(label => label.center().y < 194) == [true]
+  expect reader.find("West wall", :small).map(label => label.center().x < 500) == [true]
+  expect reader.find("East wall", :small).map(label => label.center().x > 506) == [true]
+}
+
+const canal_street: Str = embed "../examples/canal-street.txt"
+
+test "Canal Street's walls and berm are named" {
+  reader = Reader(map_of(canal_street, 1000))
+  for name in ["Generator screen", "Patio wall", "Dock berm"] {
+    expect reader.find(name, :small).size == 1
+  }
+}
+
 const market_square = """
   title Market Square
   area 0 0 220 160
