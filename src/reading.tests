@@ -97,6 +97,13 @@ fn Reader.gap(self, label: Writing, spot: Spot) -> F64 {
   ink.map(dot => (dot - spot).length()).min() else panic("text has ink")
 }
 
+// The middles of the label's own dark pixels, without those of a wall that's beside it.
+pub fn Writing.ink(self) -> List<Spot> {
+  start = vec2(4 + @start.x - @start.x.floor(), 24 + @font.baseline)
+  dark = stencil_of(Lettering(@text, @font.height), start).filter(pixel => pixel.green < 0.6)
+  dark.map(pixel => middle_of(pixel.x, pixel.y) + @start - start)
+}
+
 // From the box that the capitals would fill.
 fn Writing.distance_to(self, spot: Spot) -> F64 {
   ((spot - @center()).abs() - vec2(@width, @font.height) / 2).max(vec2(0.0, 0.0)).length()
