@@ -23,6 +23,7 @@
 14. Exempting a source never changes a level, a verdict or the map.
 15. If the exempt sources alone put an address over, no cuts are given, the rows that are out of reach
     are listed, and it exits with 0. So rule 10 has no exception.
+16. A barrier's name is never nearer to a differently named barrier than to its own.
 
 ## Other rules
 - A path through several barriers loses the largest of their losses in each band, and not their sum.
@@ -72,7 +73,9 @@
 - A label's line is straight, and may be of any length. The label goes at the first place that has
   room, and keeps a little away from other symbols.
 - A barrier is named beside the middle of the part that's on the map, or farther along if there's no
-  room there.
+  room there. If the only room is too near another barrier, the name may stand closer to its own.
+- Rule 16 is measured to a barrier's middle line, both from the name's nearest stroke and from its
+  middle. A tie is allowed, so a wall that stands on a berm leaves both named.
 - Names on the map lose their accents, and a character that the font lacks, such as ½ or ≠, is one box.
   The table has them as they were written, but with a space for a tab, and U+FFFD for any other
   control character.

@@ -147,6 +147,9 @@ there's no room beside the symbol, it's set farther out, and joined to it by a t
 line may cross barriers and contours, but no label, other symbol or other such line. A label that
 still has no room is left out.
 
+A barrier's name is never nearer to a barrier of another name than to its own, so two walls that run
+close together are each named on the outer side. A name that has no such place is left out.
+
 The map's font has all of printable ASCII, ‘ ’ “ ” „ – —, and ß, ø, æ, œ and ł with their capitals.
 
 ## The model

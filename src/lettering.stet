@@ -104,6 +104,21 @@ pub fn Lettering.distance_to(self, start: Spot, spot: Spot) -> F64? {
   if nearest == F64.infinity() { none } else { nearest * @scale() }
 }
 
+// How near a line comes to the middle of any stroke, or none if the text is blank.
+pub fn Lettering.gap_to(self, start: Spot, line: Line) -> F64? {
+  var nearest = F64.infinity(), origin = start
+  for glyph in @glyphs {
+    for stroke in glyph.lines {
+      drawn = Line { from: origin + stroke.from * @scale(), to: origin + stroke.to * @scale() }
+      nearest = min(nearest, drawn.gap_to(line))
+    }
+
+    origin.x += (glyph.width + letter_gap) * @scale()
+  }
+
+  if nearest == F64.infinity() { none } else { nearest }
+}
+
 // `spread` thickens the strokes by that many pixels.
 pub fn Lettering.draw(self, edit canvas: Canvas, start: Spot, color: Rgb, spread: F64 = 0) {
   scale = @scale()

@@ -4,7 +4,7 @@ import ./bands { Contours }
 import ./canvas { Canvas, Rectangle, Spot }
 import ./grid { Grid, View }
 import ./hatching
-import ./labels { Labels }
+import ./labels { Labels, NamedLine }
 import ./lettering { Lettering }
 import ./relief
 import ./scene { Scene }
@@ -34,10 +34,15 @@ pub fn draw(scene: Scene, view: View, contours: Contours) -> Canvas {
 
   map_size = vec2(F64(view.width), F64(view.height))
   whole_map = Rectangle.around(map_size / 2, map_size)
-  var labels = Labels(map_size, addresses + sources, barriers.map(((_, line)) => line))
+  named_lines = scene.barriers.map(named => NamedLine {
+    name: named.name,
+    line: view.project_line(named.barrier.line),
+  })
+
+  var labels = Labels(map_size, addresses + sources, named_lines)
   add_names(edit labels, scene, houses, view)
   zones.add_labels(edit labels, outlines, small_height, whole_map)
-  add_barrier_names(edit labels, scene, view)
+  add_barrier_names(edit labels, named_lines)
   add_contour_numbers(edit labels, levels, contours)
 
   symbols.draw_zones(edit canvas, outlines.map(outline => outline.sides), whole_map)
@@ -83,12 +88,11 @@ fn add_names(edit labels: Labels, scene: Scene, houses: [House], view: View) {
 }
 
 // The segments of a bent barrier share a name, which is only written once.
-fn add_barrier_names(edit labels: Labels, scene: Scene, view: View) {
+fn add_barrier_names(edit labels: Labels, barriers: [NamedLine]) {
   var written = Set<Text>()
-  for named in scene.barriers {
+  for named in barriers {
     if written.has(named.name) { continue }
-    line = view.project_line(named.barrier.line)
-    if labels.add_along(Lettering(named.name, small_height), line) { written.add(named.name) }
+    if labels.add_along(Lettering(named.name, small_height), named) { written.add(named.name) }
   }
 }
 

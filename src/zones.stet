@@ -2,7 +2,7 @@
 import vectors { vec2 }
 import ./canvas { Line, Rectangle, Spot }
 import ./grid { View }
-import ./labels { Labels }
+import ./labels { Labels, outward }
 import ./lettering { Lettering }
 import ./ordinance { Ordinance }
 import ./spectrum { brief }
@@ -96,18 +96,4 @@ fn add_on_first(edit labels: Labels, text: Lettering, runs: [Line]) -> Bool {
   }
 
   false
-}
-
-// The middle of a range, and then each step to either side of it.
-fn outward(low: F64, high: F64, step: F64) -> List<F64> {
-  if low > high { return [] }
-
-  middle = (low + high) / 2
-  var numbers: List<F64> = [middle], offset = step
-  while middle + offset <= high {
-    numbers.extend([middle - offset, middle + offset])
-    offset += step
-  }
-
-  numbers
 }
