@@ -85,6 +85,25 @@ test "a label keeps out of a zone that's within its own, unless there's no other
   expect places_of("School: 45 dB(A)", lines).map(place => place.y > F64(south)) == [true]
 }
 
+test "a zone that a stricter one nearly covers is labeled in the strip that's left" {
+  site = scene.parse("""
+    area 0 0 300 200
+    source Bar: 20 20 3 88 83 76 76 74 70 63 54
+    limit Industry: 70
+    zone Industry: 100 58  200 58  200 140  100 140
+    limit Homes: 45
+    zone Homes: 100 58  200 58  200 132.6  100 132.6
+    address Lodge: 104 62
+    """)
+  reader =
+    Reader(map.draw(site, View(site.area, 1000), Contours { lowest: 40, highest: 80, step: 5 }))
+
+  // The strip is from row 200 to row 224.
+  expect reader.find("Industry: 70 dB(A)", :small).map(label => 205 < label.center().y < 219)
+    == [true]
+  expect reader.find("Homes: 45 dB(A)", :small).map(label => label.center().y > 230) == [true]
+}
+
 test "a label moves aside for an address's, and takes a barrier's room" {
   zone = "limit Inn: 45\nzone Inn: 0 45  150 45  150 55  0 55"
   reader = Reader(map_of(scene_of("{zone}\naddress Mill: 75 50")))
