@@ -4,6 +4,7 @@ import ./geometry { Point }
 import ./map
 import ./reading { Reader }
 import ./scene { Scene }
+import ./spectrum
 
 // A pixel is half a meter. The source is faint and off the map, so there's nothing else to see.
 fn scene_of(lines: Str) -> Scene {
@@ -130,4 +131,52 @@ test "whatever a zone's shape, all of its label is inside it" (corners: Corners)
       }
     }
   }
+}
+
+// Few figures, so that they often tie.
+data Plot { figure: Fives, corners: Corners }
+type Fives = Int where 9 <= it <= 11
+
+test "however zones overlap, a label's figure is the one that applies under all of it" (
+  plots: [Plot; 2],
+) {
+  // The first limit has all of the map, so its label has to find a way around the others.
+  names = ["Inn", "Mill"]
+  entries = List.filled_by(2, i => {
+    numbers = plots[i].corners.map(((x, y)) => "{10 * x} {10 * y}").join(" ")
+    "limit {names[i]}: {5 * plots[i].figure}\nzone {names[i]}: {numbers}"
+  })
+
+  site = scene_of("limit Town: 50\nzone Town: 0 0  150 0  150 100  0 100\n{entries.join("\n")}")
+  reader = Reader(map_of(site))
+  for limit in site.ordinance.limits {
+    for label in reader.find("{limit.name}: {brief(limit.total)} dB(A)", :small) {
+      (left, bottom) = (label.start.x.to_int_clamped(0, 300), label.start.y.to_int_clamped(0, 200))
+      for x in left..=left + label.width.to_int_clamped(0, 300) {
+        for y in bottom - 10..=bottom + 3 {
+          allowed = site.ordinance.allowed_at(Point { x: 5 * x, y: 1000 - 5 * y })
+          expect allowed.bands[spectrum.overall]?.figure == limit.total
+        }
+      }
+    }
+  }
+}
+
+type Southing = Int where 0 <= it <= 89
+
+test "a label finds the one strip that stricter zones leave it, wherever that is" (
+  south: Southing,
+) {
+  north = south + 11
+  places = places_of(
+    "Town: 50 dB(A)",
+    """
+      limit Town: 50
+      zone Town: 0 0  150 0  150 100  0 100
+      limit Inn: 49.9
+      zone Inn: -9 -9  159 -9  159 {south}  -9 {south}
+      zone Inn: -9 {north}  159 {north}  159 109  -9 109
+      """,
+  )
+  expect places.map(place => F64(south) + 3 < place.y < F64(north) - 3) == [true]
 }
