@@ -24,6 +24,7 @@
 15. If the exempt sources alone put an address over, no cuts are given, the rows that are out of reach
     are listed, and it exits with 0. So rule 10 has no exception.
 16. A barrier's name is never nearer to a differently named barrier than to its own.
+17. No part of a zone's label lies where a lower dB(A) figure applies.
 
 ## Other rules
 - A path through several barriers loses the largest of their losses in each band, and not their sum.
@@ -61,7 +62,8 @@
 - The map's labels go to sources first, and then to addresses that are over, other addresses, zones,
   barriers and contours. One that has no room is left out. Text is the same size on any map, so a
   greater `--size` makes room for more.
-- A zone's label is one level line, wholly inside it. It keeps out of other zones where it can.
+- A zone's label is one level line, wholly inside it. It keeps out of zones with the same or a
+  higher figure where it can.
 - Labels and barriers may cover a zone's outline, as they do a contour.
 - Hatching goes by the verdict that an address would get at the nearest decimeter, with no smoothing.
   Its lines are 8 pixels apart, so a smaller patch may have none.

@@ -111,7 +111,8 @@ a tie, the earlier row).
 
 The map shows the levels before any cuts. Ground where an address would be over in any band is hatched,
 and an address that's over is a red diamond with an exclamation mark. Each zone has a dashed outline,
-with its limit's name and dB(A) figure inside if there's room. The key gives the limit that has no zone.
+with its limit's name and dB(A) figure inside, if there's room where no lower dB(A) figure applies. The
+key gives the limit that has no zone.
 
 ## Exempt sources
 

@@ -75,15 +75,26 @@ test "a zone has a label only if there's room inside it" {
 }
 
 test "a label keeps out of a zone that's within its own, unless there's no other room" {
-  (south, is_clear) = each((30, true), (3, false))
+  (south, figure, is_clear) = each((30, 45, true), (30, 50, true), (3, 50, false))
   lines = """
     limit Homes: 50
-    limit School: 45
+    limit School: {figure}
     zone Homes: 0 0  150 0  150 100  0 100
     zone School: 20 {south}  130 {south}  130 97  20 97
     """
   expect places_of("Homes: 50 dB(A)", lines).map(place => place.y < F64(south) - 3) == [is_clear]
-  expect places_of("School: 45 dB(A)", lines).map(place => place.y > F64(south)) == [true]
+  expect places_of("School: {figure} dB(A)", lines).map(place => place.y > F64(south)) == [true]
+}
+
+test "a label whose only room is in a stricter zone is left out" {
+  lines = """
+    limit Homes: 50
+    limit School: 45
+    zone Homes: 0 0  150 0  150 100  0 100
+    zone School: 20 3  130 3  130 97  20 97
+    """
+  expect places_of("Homes: 50 dB(A)", lines).is_empty()
+  expect places_of("School: 45 dB(A)", lines).size == 1
 }
 
 test "a zone that a stricter one nearly covers is labeled in the strip that's left" {
