@@ -398,3 +398,24 @@ test "an address that's over is labeled before the others, and isn't hidden by t
   expect [reader.find("Mill", :name).size, reader.find("Inn", :name).size] == [1, 0]
   expect hex(picture.at(4, 10)) == hex(shading.srgb(0xc00018))
 }
+
+test "with a contour at every decibel, the loudest ground is plainly hatched" {
+  site = scene.parse("""
+    area 0 0 1500 1000
+    source Bar: 750 500 3 88 83 76 76 74 70 63 54
+    address Far Farm: 1200 800
+    limit Homes: {each(60, 50)}
+    """)
+  picture = draw(site, View(site.area, 1000), Contours { ..contours, step: 1 })
+
+  // This is the west half of the disc that's over 60, outside the bar's symbol.
+  disc = List.filled_by(16 * 32, i => (484 + i % 16, 317 + i / 16)).filter(((x, y)) => {
+    9 < (vec2(F64(x), F64(y)) + 0.5 - vec2(500.0, 333.3)).length() < 15
+  })
+
+  on_lines = disc.filter(((x, y)) => (x + y) % 8 == 0)
+  expect on_lines.size > 20
+  for (x, y) in on_lines {
+    expect [x - 1, x + 1].all(beside => (picture.at(x, y).g - picture.at(beside, y).g).abs() > 0.3)
+  }
+}
