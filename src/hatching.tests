@@ -55,6 +55,30 @@ test "hatching shows on every band, and leaves the contours and most of each col
   }
 }
 
+type Lowest = Int where 20 <= it <= 70
+type Span = Int where 0 <= it <= 60
+type CloseStep = Int where 1 <= it <= 6
+
+test "whatever the contours, the same pixels are hatched, and each of them shows" (
+  lowest: Lowest,
+  span: Span,
+  step: CloseStep,
+) {
+  // On the wider map, the contours are five times as close.
+  text = "{yard.replace("0 0 20 14", each("0 0 20 14", "-40 -28 60 42"))}\nlimit Night: 45"
+  (bare, expected) = pictures(text, Contours { lowest: 200, highest: 200, step: 1 })
+  (plain, hatched) = pictures(text, Contours { lowest, highest: lowest + span, step })
+  expect expected != bare
+  for (x, y) in every_pixel() {
+    (before, after) = (plain.at(x, y), hatched.at(x, y))
+    if expected.at(x, y) == bare.at(x, y) {
+      expect after == before
+    } else {
+      expect max(before.g / after.g, after.g / before.g) > 1.4
+    }
+  }
+}
+
 test "limits and zones change no level, under the hatching or in the table" {
   contours = Contours { lowest: 40, highest: 80, step: 1 }
   unlimited = "{yard}\naddress Home: 15 7"
