@@ -25,6 +25,7 @@
     are listed, and it exits with 0. So rule 10 has no exception.
 16. A barrier's name is never nearer to a differently named barrier than to its own.
 17. No part of a zone's label lies where a lower dB(A) figure applies.
+18. No contour hides the hatching.
 
 ## Other rules
 - A path through several barriers loses the largest of their losses in each band, and not their sum.
@@ -67,6 +68,8 @@
 - Labels and barriers may cover a zone's outline, as they do a contour.
 - Hatching goes by the verdict that an address would get at the nearest decimeter, with no smoothing.
   Its lines are 8 pixels apart, so a smaller patch may have none.
+- The hatching is drawn over the contours, and is bolder where they're close. It's dark on light
+  ground and light on dark. Symbols, labels and their lines, barriers and zones' outlines may cover it.
 - An address that's over is drawn on top of other addresses, but under a source.
 - With a limit, the page is taller by the key's new rows. The limit without a zone is given with its
   octaves' figures, on as many lines as it needs.

@@ -109,8 +109,8 @@ rounded to a tenth before it's compared:
 "Needed for" is the address and band that would be furthest over if that source alone weren't cut (on
 a tie, the earlier row).
 
-The map shows the levels before any cuts. Ground where an address would be over in any band is hatched,
-and an address that's over is a red diamond with an exclamation mark. Each zone has a dashed outline,
+The map shows the levels before any cuts. Ground where an address would be over in any band is hatched
+at any `--step`, and an address that's over is a red diamond with an exclamation mark. Each zone has a dashed outline,
 with its limit's name and dB(A) figure inside, if there's room where no lower dB(A) figure applies. The
 key gives the limit that has no zone.
 

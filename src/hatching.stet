@@ -1,24 +1,32 @@
 // Thin diagonal lines over the ground where an address would be over.
 import parallel
-import shading { Rgb, white }
+import shading { Rgb, smoothstep, white }
 import ./bands { Contours }
 import ./canvas { Canvas }
 import ./grid { Grid, View }
 import ./ordinance { Ordinance }
-import ./relief
+import ./relief { Ground }
 import ./scene { Scene, Soundscape }
 import ./symbols { ink }
 
 // These are in pixels.
 const spacing = 8
 const tile_side = 32
-const contour_clearance = 1.5
 
 pub fn is_on_line(x: Int, y: Int) -> Bool { (x + y) % spacing == 0 }
 
-// Darker on a light band, and lighter on a dark one.
-pub fn line_color(ground: Rgb) -> Rgb {
-  if ground.g > 0.15 { ground.mix(ink, 0.5) } else { ground.mix(white, 0.18) }
+// Darker on light ground, and lighter on dark. That goes by the ground all around, since by each
+// pixel a line would flicker at every contour. A faint line would be lost among close contours, so
+// there it's bolder.
+pub fn line_color(pixel: Rgb, ground: Ground) -> Rgb {
+  boldness = smoothstep(0.12, 0.45, ground.crowding)
+
+  // Beside a bundle of contours, the pixel may be too light for a light line to show.
+  if ground.color.g > 0.15 or pixel.g > 0.5 {
+    pixel.mix(ink, 0.5 + 0.5 * boldness)
+  } else {
+    pixel.mix(white, 0.18 + 0.42 * boldness)
+  }
 }
 
 // The sound is only worked out for the pixels of the lines, a square tile at a time.
@@ -32,13 +40,10 @@ pub fn draw(edit canvas: Canvas, scene: Scene, view: View, levels: Grid, contour
     pixels_over(pixels, soundscape, scene.ordinance, view)
   })
 
+  colors = relief.palette(contours)
   for tile in tiles {
     for (x, y) in tile {
-      if relief.nearest_line(levels, x, y, contours).pixels_above.abs() < contour_clearance {
-        continue
-      }
-
-      color = line_color(canvas.at(x, y))
+      color = line_color(canvas.at(x, y), relief.ground_at(levels, x, y, contours, colors))
       canvas.fill(x, y, 1, 1, (_, _) => color)
     }
   }

@@ -42,16 +42,20 @@ test "the ground is hatched just where the table says that an address would be o
   }
 }
 
-test "hatching shows on every band, and leaves the contours and most of each color alone" {
+test "hatching shows on every band, and leaves most of the contours and of each color alone" {
   contours = Contours { lowest: 40, highest: 72, step: 4 }
   (plain, hatched) = pictures("{yard}\nlimit Night: 0", contours)
   colors = relief.palette(contours).map(color => color.opaque().to_packed())
   changed = every_pixel().filter(((x, y)) => hatched.at(x, y) != plain.at(x, y))
   expect 7000 / 16 < changed.size <= 7000 / 8
-  expect changed.all(((x, y)) => colors.has(plain.at(x, y).opaque().to_packed()))
+
+  on_contours =
+    every_pixel().filter(((x, y)) => not colors.has(plain.at(x, y).opaque().to_packed()))
+  expect on_contours.count(((x, y)) => hatched.at(x, y) != plain.at(x, y)) < on_contours.size / 7
 
   for color in relief.palette(Contours { lowest: -100, highest: 200, step: 1 }) {
-    expect max(color.g / line_color(color).g, line_color(color).g / color.g) > 1.5
+    line = line_color(color, Ground { color })
+    expect max(color.g / line.g, line.g / color.g) > 1.5
   }
 }
 
@@ -59,15 +63,11 @@ type Lowest = Int where 20 <= it <= 70
 type Span = Int where 0 <= it <= 60
 type CloseStep = Int where 1 <= it <= 6
 
-test "whatever the contours, the same pixels are hatched, and each of them shows" (
-  lowest: Lowest,
-  span: Span,
-  step: CloseStep,
-) {
+fn expect_same_hatching(contours: Contours) {
   // On the wider map, the contours are five times as close.
   text = "{yard.replace("0 0 20 14", each("0 0 20 14", "-40 -28 60 42"))}\nlimit Night: 45"
   (bare, expected) = pictures(text, Contours { lowest: 200, highest: 200, step: 1 })
-  (plain, hatched) = pictures(text, Contours { lowest, highest: lowest + span, step })
+  (plain, hatched) = pictures(text, contours)
   expect expected != bare
   for (x, y) in every_pixel() {
     (before, after) = (plain.at(x, y), hatched.at(x, y))
@@ -77,6 +77,18 @@ test "whatever the contours, the same pixels are hatched, and each of them shows
       expect max(before.g / after.g, after.g / before.g) > 1.4
     }
   }
+}
+
+test "whatever the contours, the same pixels are hatched, and each of them shows" (
+  lowest: Lowest,
+  span: Span,
+  step: CloseStep,
+) {
+  expect_same_hatching(Contours { lowest, highest: lowest + span, step })
+}
+
+test "hatching shows on light ground that's beside a contour at the edge of a shadow" {
+  expect_same_hatching(Contours { lowest: 46, highest: 46, step: 1 })
 }
 
 test "limits and zones change no level, under the hatching or in the table" {

@@ -100,8 +100,11 @@ fn draw_key(edit page: Canvas, left: Spot) {
 // A row of symbols that's centered on `middle`, with the lines of the note below it.
 fn draw_limits_key(edit page: Canvas, middle: Int, note: [Text]) {
   left = vec2(F64(margin), F64(middle))
-  page.fill(margin, middle - 8, 24, 16, (x, y) => {
-    if hatching.is_on_line(x, y) { hatching.line_color(white) } else { white }
+  hatch = hatching.line_color(white, relief.Ground { color: white })
+  page.fill(margin, middle - 8, 24, 16, (x, y) => if hatching.is_on_line(x, y) {
+    hatch
+  } else {
+    white
   })
 
   var end = draw_caption(edit page, "Ground over the limit", left + vec2(33.0, 0.0))

@@ -121,7 +121,7 @@ test "with a limit, the key explains the hatching, the diamond and the dashes" {
   page = page_with("limit Homes: 45")
   reader = Reader(page)
   key = [
-    ("Ground over the limit", hatching.line_color(white)),
+    ("Ground over the limit", hatching.line_color(white, relief.Ground { color: white })),
     ("Address over the limit", shading.srgb(0xc00018)),
     ("Zone with its own limit", shading.srgb(0x00787d)),
   ]

@@ -22,6 +22,7 @@ const ramp = [
 const line_color = srgb(0x2a1a2e)
 const line_opacity = 0.85
 const line_width = 1.5  // pixels
+const line_reach = 6.0  // how many pixels away a contour still counts as around
 
 // The color of each band.
 pub fn palette(contours: Contours) -> List<Rgb> {
@@ -62,6 +63,19 @@ pub fn nearest_line(levels: Grid, x: Int, y: Int, contours: Contours) -> Nearest
   slope = levels.slope_toward(x, y, target)
   distance = if slope > 0 { (level - target).abs() / slope } else { F32.infinity() }
   NearestLine { contour, pixels_above: if is_above { distance } else { -distance } }
+}
+
+// How the map looks around a pixel: its mean color, and the share of it that contours cover.
+pub data Ground { color: Rgb, crowding: F32 = 0 }
+
+pub fn ground_at(levels: Grid, x: Int, y: Int, contours: Contours, colors: [Rgb]) -> Ground {
+  NearestLine { contour, pixels_above } = nearest_line(levels, x, y, contours)
+  band_color = colors[if pixels_above > 0 { contour + 1 } else { contour }]
+  if pixels_above.abs() > line_reach { return Ground { color: band_color } }
+
+  lines_per_pixel = levels.slope_toward(x, y, edge(contours, contour)) / F32(contours.step)
+  crowding = min(lines_per_pixel * line_width, 1)
+  Ground { color: band_color.mix(line_color, crowding * line_opacity), crowding }
 }
 
 // A contour is drawn where a level starts to round up into the band above it.
