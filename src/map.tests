@@ -419,3 +419,63 @@ test "with a contour at every decibel, the loudest ground is plainly hatched" {
     expect [x - 1, x + 1].all(beside => (picture.at(x, y).g - picture.at(beside, y).g).abs() > 0.3)
   }
 }
+
+fn is_red(picture: Canvas, x: Int, y: Int) -> Bool {
+  hex(picture.at(x, y)) == hex(shading.srgb(0xc00018))
+}
+
+// The middle of each diamond that's whole, with red all around its white mark.
+fn diamonds_in(picture: Canvas) -> List<Spot> {
+  around = [(-5, 0), (5, 0), (-3, -2), (3, -2), (-3, 2), (3, 2), (-3, 0), (3, 0)]
+  var found = List<Spot>()
+  for y in 5..picture.height - 5 {
+    for x in 5..picture.width - 5 {
+      if picture.at(x, y - 2).g > 0.7
+          and around.all(((right, down)) => is_red(picture, x + right, y + down)) {
+        found.push(vec2(F64(x), F64(y)) + 0.5)
+      }
+    }
+  }
+
+  found
+}
+
+// Whether the dot and ring at a spot are just as they'd be with nothing else near.
+fn has_whole_source(picture: Canvas, spot: Spot) -> Bool {
+  var alone = Canvas.filled_by(picture.width, picture.height, (_, _) => shading.white)
+  symbols.draw_source(edit alone, spot)
+  (left, top) =
+    (spot.x.to_int_clamped(0, picture.width) - 6, spot.y.to_int_clamped(0, picture.height) - 6)
+  for y in max(top, 0)..min(top + 13, picture.height) {
+    for x in max(left, 0)..min(left + 13, picture.width) {
+      is_inside = (vec2(F64(x), F64(y)) + 0.5 - spot).length() < 5.2
+      if is_inside and hex(picture.at(x, y)) != hex(alone.at(x, y)) { return false }
+    }
+  }
+
+  true
+}
+
+test "the flat above the bar has its diamond, and the bar has its symbol" {
+  picture = map_of(
+    """
+      area 0 0 1500 1000
+      source Bar: 750 500 3 88 83 76 76 74 70 63 54
+      source Pump: 300 300 1 75 72 70 68 66 62 58 50
+      address Flat: 752 500
+      address Pump House: 300 300
+      limit Homes: 60
+      """,
+    1000,
+  )
+  (reader, diamonds) = (Reader(picture), diamonds_in(picture))
+  for (source, address, x, y) in [
+    ("Bar", "Flat: 82.1", 750, 500),
+    ("Pump", "Pump House: 70.7", 300, 300),
+  ] {
+    spot = vec2(F64(x), F64(1000 - y)) / 1.5
+    diamond = diamonds.first_where(middle => (middle - spot).length() < 16) else panic("a diamond")
+    expect has_whole_source(picture, spot)
+    expect reader.has_beside(source, :name, spot) and reader.has_beside(address, :name, diamond)
+  }
+}
