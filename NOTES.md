@@ -26,6 +26,7 @@
 16. A barrier's name is never nearer to a differently named barrier than to its own.
 17. No part of a zone's label lies where a lower dB(A) figure applies.
 18. No contour hides the hatching.
+19. No source hides that an address is over.
 
 ## Other rules
 - A path through several barriers loses the largest of their losses in each band, and not their sum.
@@ -70,7 +71,11 @@
   Its lines are 8 pixels apart, so a smaller patch may have none.
 - The hatching is drawn over the contours, and is bolder where they're close. It's dark on light
   ground and light on dark. Symbols, labels and their lines, barriers and zones' outlines may cover it.
-- An address that's over is drawn on top of other addresses, but under a source.
+- An address that's over is drawn on top of other addresses and of sources. One that's within is drawn
+  under a source, and is never moved.
+- A diamond makes way for a source by the shortest move that it can, of at most 28 pixels, and its
+  label goes with it. It keeps off houses and the map's edge where it can, and never moves onto the map
+  or off it. If sources leave no free ground that near, it covers part of them.
 - With a limit, the page is taller by the key's new rows. The limit without a zone is given with its
   octaves' figures, on as many lines as it needs.
 - Two symbols overlap, and so count as one, if their middles are less than 10 pixels apart. One that's

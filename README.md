@@ -109,10 +109,12 @@ rounded to a tenth before it's compared:
 "Needed for" is the address and band that would be furthest over if that source alone weren't cut (on
 a tie, the earlier row).
 
-The map shows the levels before any cuts. Ground where an address would be over in any band is hatched
-at any `--step`, and an address that's over is a red diamond with an exclamation mark. Each zone has a dashed outline,
-with its limit's name and dB(A) figure inside, if there's room where no lower dB(A) figure applies. The
-key gives the limit that has no zone.
+The map shows the levels before any cuts. Ground where an address would be over in any band is hatched,
+at any `--step`. An address that's over is a red diamond with an exclamation mark. If it would overlap a
+source's symbol, as for the flat above a bar, the diamond is moved just beside it, so that both show.
+
+Each zone has a dashed outline. Its limit's name and dB(A) figure are written inside, if there's room
+where no lower dB(A) figure applies. The key gives the limit that has no zone.
 
 ## Exempt sources
 

@@ -49,6 +49,10 @@ pub fn Rectangle.distance_to(self, spot: Spot) -> F64 {
   (spot - spot.max(@top_left).min(@bottom_right)).length()
 }
 
+pub fn Rectangle.has(self, spot: Spot) -> Bool {
+  @top_left.x <= spot.x <= @bottom_right.x and @top_left.y <= spot.y <= @bottom_right.y
+}
+
 pub fn Rectangle.overlaps(self, other: Rectangle) -> Bool {
   @top_left.x < other.bottom_right.x
     and other.top_left.x < @bottom_right.x

@@ -47,20 +47,14 @@ fn start_of(text: Lettering, center: Spot) -> Spot {
 pub type Labels {
   map_size: Spot,
   barriers: List<NamedLine>,
-  markers: Nearby<Spot> = Nearby(),
+  markers: Nearby<Spot>,
   taken: Nearby<Rectangle> = Nearby(),
   lines: Nearby<Line> = Nearby(),
   placed: List<Label> = [],
 }
 
 pub fn Labels.new(map_size: Spot, markers: [Spot], barriers: [NamedLine]) -> Labels {
-  var labels = Labels { map_size, barriers }
-
-  // A block of flats has many addresses at one spot, which every search there would go through.
-  var spots = markers.sorted_by(spot => (spot.x, spot.y))
-  spots.dedup()
-  for spot in spots { labels.markers.add(spot, symbols.marker_bounds(spot)) }
-  labels
+  Labels { map_size, barriers, markers: nearby.of_markers(markers) }
 }
 
 fn size_of(text: Lettering) -> Spot { vec2(text.width() + 2 * padding, text.height + 2 * padding) }

@@ -2,6 +2,7 @@
 import vectors { vec2 }
 import ./bands { Contours }
 import ./canvas { Canvas, Rectangle, Spot }
+import ./diamonds { Surroundings }
 import ./grid { Grid, View }
 import ./hatching
 import ./labels { Labels, NamedLine }
@@ -26,14 +27,14 @@ pub fn draw(scene: Scene, view: View, contours: Contours) -> Canvas {
   var canvas = relief.draw(levels, contours)
   hatching.draw(edit canvas, scene, view, levels, contours)
 
-  barriers = scene.barriers.map(named => (named.kind, view.project_line(named.barrier.line)))
-  houses = houses_of(scene, view)
-  addresses = houses.map(house => house.spot)
-  sources = scene.sources.map(named => view.project(named.source.position))
-  outlines = zones.outlines(scene.ordinance, view)
-
   map_size = vec2(F64(view.width), F64(view.height))
   whole_map = Rectangle.around(map_size / 2, map_size)
+  barriers = scene.barriers.map(named => (named.kind, view.project_line(named.barrier.line)))
+  sources = scene.sources.map(named => view.project(named.source.position))
+  houses = clear_of_sources(houses_of(scene, view), sources, whole_map)
+  addresses = houses.map(house => house.spot)
+  outlines = zones.outlines(scene.ordinance, view)
+
   named_lines = scene.barriers.map(named => NamedLine {
     name: named.name,
     line: view.project_line(named.barrier.line),
@@ -48,8 +49,7 @@ pub fn draw(scene: Scene, view: View, contours: Contours) -> Canvas {
   symbols.draw_zones(edit canvas, outlines.map(outline => outline.sides), whole_map)
   symbols.draw_barriers(edit canvas, barriers)
   for line in labels.leaders() { symbols.draw_leader(edit canvas, line) }
-  draw_houses(edit canvas, houses)
-  for spot in sources { symbols.draw_source(edit canvas, spot) }
+  draw_markers(edit canvas, houses, sources)
   labels.draw(edit canvas)
   canvas
 }
@@ -66,11 +66,24 @@ fn houses_of(scene: Scene, view: View) -> List<House> {
   })
 }
 
-// Those that are over go on top, so that a neighbor can't hide one.
-fn draw_houses(edit canvas: Canvas, houses: [House]) {
+// Moves aside each address that's over and has a source in its way. Its label follows it.
+fn clear_of_sources(houses: [House], sources: [Spot], map: Rectangle) -> List<House> {
+  within = houses.filter_map(house => if house.is_over { none } else { house.spot })
+  surroundings = Surroundings(map, sources, within)
+  houses.map(house => if house.is_over {
+    House { ..house, spot: surroundings.spot_for(house.spot) }
+  } else {
+    house
+  })
+}
+
+// Addresses that are over go on top, so that no other symbol can hide one.
+fn draw_markers(edit canvas: Canvas, houses: [House], sources: [Spot]) {
   for house in houses {
     if not house.is_over { symbols.draw_address(edit canvas, house.spot) }
   }
+
+  for spot in sources { symbols.draw_source(edit canvas, spot) }
 
   for house in houses {
     if house.is_over { symbols.draw_address_over(edit canvas, house.spot) }

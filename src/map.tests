@@ -476,7 +476,11 @@ test "the flat above the bar has its diamond, and the bar has its symbol" {
     spot = vec2(F64(x), F64(1000 - y)) / 1.5
     diamond = diamonds.first_where(middle => (middle - spot).length() < 16) else panic("a diamond")
     expect has_whole_source(picture, spot)
-    expect reader.has_beside(source, :name, spot) and reader.has_beside(address, :name, diamond)
+    expect reader.has_beside(address, :name, diamond)
+
+    // "Pump" is also found in "Pump House".
+    labels = reader.find(source, :name)
+    expect labels.count(label => reader.is_label_of(label, spot, [spot, diamond])) == 1
   }
 }
 

@@ -1,12 +1,22 @@
 // Things on the map, filed by the square tiles that they reach, so that a search on a crowded map
 // only looks at the few that are near.
-import ./canvas { Rectangle }
+import ./canvas { Rectangle, Spot }
+import ./symbols
 
 const tile_side = 32.0  // pixels
 
 pub type Nearby<T> { tiles: Map<(Int, Int), List<T>> }
 
 pub fn Nearby.new<T>() -> Nearby<T> { Nearby { tiles: Map() } }
+
+// Files the middles of sources' or addresses' symbols.
+pub fn of_markers(markers: [Spot]) -> Nearby<Spot> {
+  // A block of flats has many addresses at one spot, which every search there would go through.
+  var spots = markers.sorted_by(spot => (spot.x, spot.y)), filed = Nearby<Spot>()
+  spots.dedup()
+  for spot in spots { filed.add(spot, symbols.marker_bounds(spot)) }
+  filed
+}
 
 pub fn Nearby.add<T: Plain>(edit self, thing: T, bounds: Rectangle) {
   from thing

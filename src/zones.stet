@@ -33,7 +33,7 @@ fn Outline.new(take label: Text, figure: Figure, take sides: List<Line>) -> Outl
 
 // By the even-odd rule, for a spot that isn't on a side.
 fn Outline.has(self, spot: Spot) -> Bool {
-  if @bounds.distance_to(spot) > 0 { return false }
+  if not @bounds.has(spot) { return false }
 
   passed = @sides.count(side => {
     (side.from.y > spot.y) != (side.to.y > spot.y) and side.x_nearest(spot.y) > spot.x

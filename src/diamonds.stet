@@ -1,0 +1,50 @@
+// Where to draw the diamond of an address that's over, so that it and a source can both be seen.
+import math { tau }
+import vectors { vec2 }
+import ./canvas { Rectangle, Spot }
+import ./nearby { Nearby }
+import ./symbols { marker_radius }
+
+// These are in pixels, between the middles of a diamond and a source.
+const clearance = 13.5  // Neither covers the other.
+const beside = 16.0     // They're plainly together.
+
+// The ways that a diamond may move, shortest first: by 2 to 28 pixels, in 16 directions.
+const moves = List.filled_by(14 * 16, i => {
+  angle = tau * F64(i % 16) / 16
+  vec2(angle.cos(), -angle.sin()) * F64(2 + i / 16 * 2)
+})
+
+// `houses` has the addresses that aren't over.
+pub type Surroundings { map: Rectangle, sources: Nearby<Spot>, houses: Nearby<Spot> }
+
+pub fn Surroundings.new(map: Rectangle, sources: [Spot], houses: [Spot]) -> Surroundings {
+  Surroundings { map, sources: nearby.of_markers(sources), houses: nearby.of_markers(houses) }
+}
+
+// The address's own spot, unless a source is there. The diamond never moves onto the map or off it.
+pub fn Surroundings.spot_for(self, address: Spot) -> Spot {
+  if not @has_source_within(clearance, address) { return address }
+
+  spots = moves.map(move => address + move).filter(spot => @map.has(spot) == @map.has(address))
+  if spots.first_where(spot => @is_ideal(spot)) is some(ideal) { return ideal }
+
+  // In a heap of sources, it covers as little of them as it can.
+  for gap in [clearance, 11.0, 8.0] {
+    if spots.first_where(spot => not @has_source_within(gap, spot)) is some(free) { return free }
+  }
+
+  address
+}
+
+// Beside a source, wholly on the map, and not on a house, which would then seem to be over.
+fn Surroundings.is_ideal(self, spot: Spot) -> Bool {
+  @map.grown(-marker_radius).has(spot)
+    and not @has_source_within(clearance, spot)
+    and @has_source_within(beside, spot)
+    and not @houses.any(symbols.marker_bounds(spot), house => symbols.markers_overlap(house, spot))
+}
+
+fn Surroundings.has_source_within(self, gap: F64, spot: Spot) -> Bool {
+  @sources.any(Rectangle.around(spot, vec2(gap, gap) * 2), source => (source - spot).length() < gap)
+}
