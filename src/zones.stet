@@ -89,7 +89,14 @@ fn Outline.runs(
       bottom_right: vec2(east, y + size.y / 2),
     }
 
-    crossings = obstacles.filter_map(side => side.clipped_to(strip)).map(part => part.bounds())
+    // Most sides are wholly above or below the strip, which is much quicker to see than to clip
+    // them.
+    level_with = obstacles.filter(side => {
+      (side.from.y >= strip.top_left.y or side.to.y >= strip.top_left.y)
+        and (side.from.y <= strip.bottom_right.y or side.to.y <= strip.bottom_right.y)
+    })
+
+    crossings = level_with.filter_map(side => side.clipped_to(strip)).map(part => part.bounds())
     blocked =
       crossings.map(part => (part.top_left.x, part.bottom_right.x)).sorted_by(span => span.0)
     var free_from = west
