@@ -13,11 +13,12 @@ import ./symbols
 // These are in pixels.
 const halo = 1.6
 const padding = 3.0
-const leader_start = 5.5      // from the middle of its marker
-const shortest_leader = 26.0  // from there too
-const leader_gap = 1.5        // between its end and its label's padding
-const leader_clearance = 4.0  // from any other leader, or any other label's padding
-const joined_clearance = 8.0  // around a label that has a leader
+const leader_start = 5.5       // from the middle of its marker
+const shortest_leader = 26.0   // from there too
+const leader_gap = 1.5         // between its end and its label's padding
+const leader_clearance = 4.0   // from any other leader, or any other label's padding
+const joined_clearance = 8.0   // around a label that has a leader
+const barrier_clearance = 2.0  // between a barrier and any label's padding
 const rounding_error = 0.001
 
 // So are these. A gap is between a label's padding and what it names. A barrier with another near
@@ -47,6 +48,7 @@ fn start_of(text: Lettering, center: Spot) -> Spot {
 pub type Labels {
   map_size: Spot,
   barriers: List<NamedLine>,
+  barrier_lines: Nearby<Line>,
   markers: Nearby<Spot>,
   taken: Nearby<Rectangle> = Nearby(),
   lines: Nearby<Line> = Nearby(),
@@ -54,7 +56,9 @@ pub type Labels {
 }
 
 pub fn Labels.new(map_size: Spot, markers: [Spot], barriers: [NamedLine]) -> Labels {
-  Labels { map_size, barriers, markers: nearby.of_markers(markers) }
+  reach = Rectangle.around(map_size / 2, map_size).grown(barrier_clearance)
+  barrier_lines = nearby.of_lines(barriers.map(barrier => barrier.line), reach)
+  Labels { map_size, barriers, barrier_lines, markers: nearby.of_markers(markers) }
 }
 
 fn size_of(text: Lettering) -> Spot { vec2(text.width() + 2 * padding, text.height + 2 * padding) }
@@ -218,12 +222,13 @@ fn Labels.has_room(self, bounds: Rectangle, clearance: F64 = 0) -> Bool {
   wide = bounds.widened(clearance)
   grown = bounds.grown(clearance)
   around = bounds.grown(leader_clearance)
+  margin = bounds.grown(barrier_clearance)
   @is_on_map(bounds.top_left)
     and @is_on_map(bounds.bottom_right)
     and not @taken.any(wide, other => other.overlaps(wide))
     and not @markers.any(grown, spot => symbols.marker_bounds(spot).overlaps(grown))
     and not @lines.any(around, line => line.touches(around))
-    and not @barriers.any(barrier => barrier.line.touches(bounds.grown(2)))
+    and not @barrier_lines.any(margin, line => line.touches(margin))
 }
 
 // Whether a leader from `marker` may run along this line. It may cross barriers.

@@ -1,6 +1,6 @@
 // Things on the map, filed by the square tiles that they reach, so that a search on a crowded map
 // only looks at the few that are near.
-import ./canvas { Rectangle, Spot }
+import ./canvas { Line, Rectangle, Spot }
 import ./symbols
 
 const tile_side = 32.0  // pixels
@@ -15,6 +15,22 @@ pub fn of_markers(markers: [Spot]) -> Nearby<Spot> {
   var spots = markers.sorted_by(spot => (spot.x, spot.y)), filed = Nearby<Spot>()
   spots.dedup()
   for spot in spots { filed.add(spot, symbols.marker_bounds(spot)) }
+  filed
+}
+
+// Files each line by the tiles along its part that's `within`, and not by all of its bounds.
+pub fn of_lines(lines: [Line], within: Rectangle) -> Nearby<Line> {
+  var filed = Nearby<Line>()
+  for line in lines {
+    part = line.clipped_to(within) else continue
+    count = tile_of((part.to - part.from).length()) + 1
+    for i in 0..count {
+      from = part.from.mix(part.to, F64(i) / F64(count))
+      to = part.from.mix(part.to, F64(i + 1) / F64(count))
+      filed.add(line, Line { from, to }.bounds().grown(1))
+    }
+  }
+
   filed
 }
 

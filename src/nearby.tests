@@ -16,3 +16,14 @@ test "a search finds whatever looking at everything would" (patches: List<Patch>
     }
   }
 }
+
+test "a search finds every line that touches it" (ends: List<[i8; 4]>, sought: Patch) {
+  lines = ends.map(end => {
+    Line { from: vec2(F64(end[0]), F64(end[1])) * 5, to: vec2(F64(end[2]), F64(end[3])) * 5 }
+  })
+
+  nearby = of_lines(lines, Rectangle.around(vec2(0.0, 0.0), vec2(700.0, 700.0)))
+  for line in lines {
+    if line.touches(sought.bounds()) { expect nearby.any(sought.bounds(), found => found == line) }
+  }
+}
