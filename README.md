@@ -222,14 +222,17 @@ get replaced is only tested.
 
 **Names.** It's proved that no two sources of an accepted scene have the same name. It's only tested
 that a repeated name is reported as a mistake, that different names are accepted, that names are
-compared as the table prints them, and that limits' names differ.
+compared as the table prints them, that limits' names differ, and that a name with a number after a
+colon is refused.
 
 **The rest is only tested,** including the options, the map's smoothing, and everything that's
 drawn. The tests read the picture back from its pixels. They look up each pixel's color in the
 legend, and compare that, the contours' numbers and the addresses' labels with a calculation on
-paper. They compare the hatching with the verdicts of addresses put under it. They measure how near
-each label is to every symbol, or follow its line. They read with the program's own font, so each of
-its characters is also compared with a picture that was checked by eye.
+paper. They compare the hatching with the verdicts of addresses put under it, and check that it shows
+over any contours. They measure how near each label is to every symbol, or follow its line, and how
+near each barrier's name is to every barrier. They compare each zone's label with the figure that
+applies under it, and look for whole diamonds and sources where those crowd. They read with the
+program's own font, so each of its characters is also compared with a picture that was checked by eye.
 
 The map smooths the cells' levels over a few pixels, or over a few decimeters if that's more. So right
 at a source, a wall or the edge of its shadow, go by the table.

@@ -755,6 +755,95 @@ test "a name may have a time, or a colon that a word follows" with scenarios {
   with_tool(() => { expect outcome_of(text) == CommandResult { stdout: printed } })
 }
 
+test "behind walls side by side, only the greater loss counts" with scenarios {
+  text = """
+    area 0 0 1500 1000
+    source Bar: 400 600 3 88 83 76 76 74 70 63 54
+    wall Bar's screen: 300 700 500 700 10
+    wall School fence: 300 708 500 708 3
+    wall West wall: 750 400 750 600 10
+    wall East wall: 758 400 758 600 3
+    address School: 400 800
+    """
+  printed = """
+    Address  dB(A)    63   125   250   500    1k    2k    4k   8k  Loudest source
+    School    32.1  41.5  36.5  29.5  29.5  27.5  23.5  16.5  7.5  Bar (32.1)
+
+    """
+  with_tool(() => { expect outcome_of(text) == CommandResult { stdout: printed } })
+}
+
+test "an address in two zones is held to the stricter" with scenarios {
+  text = """
+    area 0 0 300 200
+    source Bar: 20 20 3 88 83 76 76 74 70 63 54
+    limit Industry: 70
+    zone Industry: 100 58  200 58  200 140  100 140
+    limit Homes: 45
+    zone Homes: 100 58  200 58  200 132.6  100 132.6
+    address Lodge: 104 62
+    """
+  printed = """
+    Address  dB(A)    63   125   250   500    1k    2k    4k    8k  Loudest source
+    Lodge     48.7  58.1  53.1  46.1  46.1  44.1  40.1  33.1  24.1  Bar (48.7)
+
+    Address  Limit  Band   Level  Allowed  Verdict
+    Lodge    Homes  dB(A)   48.7     45.0  over by 3.7
+
+    Source  Cut  Needed for
+    Bar     3.7  Lodge, dB(A)
+
+    """
+  with_tool(() => { expect outcome_of(text) == CommandResult { stdout: printed } })
+}
+
+test "ground that's over needs no cut, if no address is on it" with scenarios {
+  text = """
+    area 0 0 1500 1000
+    source Bar: 750 500 3 88 83 76 76 74 70 63 54
+    address Far Farm: 1200 800
+    limit Homes: 60
+    """
+  printed = """
+    Address   dB(A)    63   125   250   500    1k    2k    4k   8k  Loudest source
+    Far Farm   33.5  42.9  37.9  30.9  30.9  28.9  24.9  17.9  8.9  Bar (33.5)
+
+    Address   Limit  Band   Level  Allowed  Verdict
+    Far Farm  Homes  dB(A)   33.5     60.0  within
+
+    Source  Cut  Needed for
+    Bar     0.0  -
+
+    """
+  with_tool(() => { expect outcome_of(text) == CommandResult { stdout: printed } })
+}
+
+test "an address at a source is judged where it is, though its diamond is moved" with scenarios {
+  text = """
+    area 0 0 1500 1000
+    source Bar: 750 500 3 88 83 76 76 74 70 63 54
+    source Pump: 300 300 1 75 72 70 68 66 62 58 50
+    address Flat: 752 500
+    address Pump House: 300 300
+    limit Homes: 60
+    """
+  printed = """
+    Address     dB(A)    63   125   250   500    1k    2k    4k    8k  Loudest source
+    Flat         82.1  91.5  86.5  79.5  79.5  77.5  73.5  66.5  57.5  Bar (82.1)
+    Pump House   70.7  75.0  72.0  70.0  68.0  66.0  62.0  58.0  50.0  Pump (70.7)
+
+    Address     Limit  Band   Level  Allowed  Verdict
+    Flat        Homes  dB(A)   82.1     60.0  over by 22.1
+    Pump House  Homes  dB(A)   70.7     60.0  over by 10.7
+
+    Source   Cut  Needed for
+    Bar     22.1  Flat, dB(A)
+    Pump    10.7  Pump House, dB(A)
+
+    """
+  with_tool(() => { expect outcome_of(text) == CommandResult { stdout: printed } })
+}
+
 // The rest of these tests read the saved picture, and compare it with a calculation on paper.
 
 const street = """
