@@ -3,7 +3,7 @@ import math { tau }
 import vectors { vec2 }
 import ./canvas { Rectangle, Spot }
 import ./nearby { Nearby }
-import ./symbols { marker_radius }
+import ./symbols { diamond_radius }
 
 // These are in pixels, between the middles of a diamond and a source.
 const clearance = 13.5  // Neither covers the other.
@@ -27,22 +27,28 @@ pub fn Surroundings.spot_for(self, address: Spot) -> Spot {
   if not @has_source_within(clearance, address) { return address }
 
   spots = moves.map(move => address + move).filter(spot => @map.has(spot) == @map.has(address))
-  if spots.first_where(spot => @is_ideal(spot)) is some(ideal) { return ideal }
+  inland = @map.grown(-diamond_radius)
+  whole = spots.filter(spot => inland.has(spot))
+  if whole.first_where(spot => @is_ideal(spot)) is some(ideal) { return ideal }
+  if @first_clear(whole, clearance) is some(free) { return free }
 
   // In a heap of sources, it covers as little of them as it can.
   for gap in [clearance, 11.0, 8.0] {
-    if spots.first_where(spot => not @has_source_within(gap, spot)) is some(free) { return free }
+    if @first_clear(spots, gap) is some(free) { return free }
   }
 
   address
 }
 
-// Beside a source, wholly on the map, and not on a house, which would then seem to be over.
+// Beside a source, and not on a house, which would then seem to be over.
 fn Surroundings.is_ideal(self, spot: Spot) -> Bool {
-  @map.grown(-marker_radius).has(spot)
-    and not @has_source_within(clearance, spot)
+  not @has_source_within(clearance, spot)
     and @has_source_within(beside, spot)
     and not @houses.any(symbols.marker_bounds(spot), house => symbols.markers_overlap(house, spot))
+}
+
+fn Surroundings.first_clear(self, spots: [Spot], gap: F64) -> Spot? {
+  spots.first_where(spot => not @has_source_within(gap, spot))
 }
 
 fn Surroundings.has_source_within(self, gap: F64, spot: Spot) -> Bool {

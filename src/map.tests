@@ -549,6 +549,13 @@ test "a diamond keeps clear of the map's edge and of a house that's within, as i
   expect diamonds_in(picture).any(middle => (middle - bar).length() < 16)
 }
 
+test "a diamond that sources hem into a corner goes around them, and not half off the map" {
+  sources = [vec2(8.0, 8.0), vec2(16.0, 22.0), vec2(23.0, 11.0)]
+  picture = bar_district(sources, [vec2(8.0, 8.0)])
+  expect_whole_sources(picture, sources)
+  expect not diamonds_in(picture).is_empty()
+}
+
 test "where sources leave no ground free, a diamond still shows" {
   sources = List.filled_by(121, i => vec2(F64(i % 11), F64(i / 11)) * 10)
   home = vec2(50.0, 50.0)

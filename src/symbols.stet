@@ -10,6 +10,7 @@ pub const ink = srgb(0x1d1a24)
 pub const marker_radius = 8.0
 
 // These are in pixels too.
+pub const diamond_radius = 6.5  // without its white edge
 const dash_length = 6.0
 const dash_period = 13.0
 
@@ -89,7 +90,7 @@ pub fn draw_address_over(edit canvas: Canvas, center: Spot) {
   for (margin, color) in [(1.2, white), (0.0, srgb(0xc00018))] {
     canvas.paint(marker_bounds(center), color, spot => {
       offset = (spot - center).abs()
-      max((offset.x + offset.y - 7.5) * 0.707, max(offset.x, offset.y) - 6.5) - margin
+      max((offset.x + offset.y - 7.5) * 0.707, max(offset.x, offset.y) - diamond_radius) - margin
     })
   }
 
