@@ -61,6 +61,10 @@ decimal point. That's how a mistyped entry looks with a note after it, as in
 `address Home: 52, 84  # was: 12 10`. A time of day, such as 23:30 or 22:00-07:00, doesn't count. So
 `Flat: 2nd floor` is refused, but `Block A: Flat 2` and `Bar at 23:30` are good names.
 
+No space is needed after the colon that ends a name, but put one there if the name ends in a number.
+Otherwise the colon can pass for a time's, and the slip isn't caught:
+`address Flat 2:52, 84  # was: 12 10` is put at 12 10.
+
 Each source needs a name of its own, so that one machine isn't counted twice. Capitals and accents
 count as differences. Give twin machines two names. Barriers and addresses may share any name.
 
@@ -73,8 +77,8 @@ count as differences. Give twin machines two names. Barriers and addresses may s
 Figures are from 0 to 200. Limits' names have to differ, as sources' do, and may hold times. A limit
 may have several zones. Edges count as inside, and a zone that crosses itself goes by the even-odd
 rule. Where zones overlap, each band takes the lowest figure, and on a tie the earlier limit's. One
-limit may have no zone, and applies wherever no zone does. Zones never affect sound, and count outside
-the area too.
+limit may have no zone, and applies wherever no zone does. It doesn't apply inside a zone, even in an
+octave that the zone leaves open. Zones never affect sound, and count outside the area too.
 
 With any limit, two more tables follow the first. Being over still exits with 0. Those three lines,
 added to the example, give
@@ -121,8 +125,9 @@ where no lower dB(A) figure applies. The key gives the limit that has no zone.
     exempt Hospital generator
 
 says that a source can't be ordered down. The rest of the line, without the spaces at its ends, is the
-source's name. The line may come before its source, and may be repeated. One with no name, or with a
-name that no source has, is a mistake in the scene, even if there's no limit.
+source's name, even if it has a colon or a `#`. The line may come before its source, and may be
+repeated. One with no name, or with a name that no source has, is a mistake in the scene, even if
+there's no limit.
 
 An exempt source is heard like any other. It counts in every level and verdict and on the map, and can
 be an address's loudest source. But it's never cut, so the others may have to come down further. Its
