@@ -1,3 +1,5 @@
+import ./parser
+
 // Few places and few levels, so that sources often tie, and so do rows.
 type Place = Int where 0 <= it <= 3
 type Loudness = Int where 0 <= it <= 4
@@ -25,7 +27,7 @@ fn Street.lowered_by(self, cuts: [Decibels]) -> Scene {
 
   for (x, y) in @homes { text.add("address Home: {10 * x + 5} {10 * y + 5}\n") }
   if @general is some(limit) { text.add("limit General: {limit.figures()}\n") }
-  scene.parse("{text}limit Zoned: {@zoned.figures()}\nzone Zoned: 0 0 40 0 0 40")
+  parser.parse("{text}limit Zoned: {@zoned.figures()}\nzone Zoned: 0 0 40 0 0 40")
 }
 
 fn Street.no_cuts(self) -> List<Decibels> { List.filled(@sources.size, Decibels(0)) }
@@ -119,7 +121,7 @@ test "with exemptions, the orders are still the procedure's, unless none could b
 }
 
 fn cuts_for(lines: Str) -> List<Decibels> {
-  orders(scene.parse("area 0 0 9 9\n{lines}")).map(order => order.cut)
+  orders(parser.parse("area 0 0 9 9\n{lines}")).map(order => order.cut)
 }
 
 // They're at 60.07 and 60.1 dB, or 63.09 together, and one step of either makes that 63.04.

@@ -1,3 +1,5 @@
+import ./parser
+
 // One source in the northwest, with a wall to its east that spans the area.
 const yard = """
   area 1000 2000 1040 2020
@@ -10,7 +12,7 @@ fn expected_level(east: F64, south: F64) -> F64 {
 }
 
 test "every cell has the level of its place, with north at the top" {
-  site = scene.parse(yard)
+  site = parser.parse(yard)
   cells = View(site.area, 100).cell_levels(site.soundscape())
   expect (cells.width, cells.height) == (201, 101)
   for y in 0..cells.height {
@@ -21,7 +23,7 @@ test "every cell has the level of its place, with north at the top" {
 }
 
 test "away from the source, the wall and the edges, a pixel has the level of its center" {
-  site = scene.parse(yard)
+  site = parser.parse(yard)
   size = each(100, 130, 600)
   view = View(site.area, size)
   pixels = view.pixel_levels(view.cell_levels(site.soundscape()))
@@ -45,7 +47,7 @@ test "the slope only counts the neighbors that lead toward the target" {
 }
 
 test "any area has a finite level at every pixel" (area: Area) {
-  site = scene.parse(yard)
+  site = parser.parse(yard)
   view = View(area, 100)
   pixels = view.pixel_levels(view.cell_levels(site.soundscape()))
   expect max(pixels.width, pixels.height) == 100
@@ -69,7 +71,7 @@ test "every pixel of any map stands for a place in the area" (area: Area, size: 
 
 test "a cell is half a pixel wide, rounded up to whole decimeters" {
   (meters, cell_size) = each((1, 1), (20, 1), (21, 2), (300, 15), (301, 16))
-  site = scene.parse(yard.replace("1000 2000 1040 2020", "0 0 1 {meters}"))
+  site = parser.parse(yard.replace("1000 2000 1040 2020", "0 0 1 {meters}"))
   expect View(site.area, 100).cell_size == cell_size
 }
 
@@ -96,7 +98,7 @@ fn scene_of(sources: [SourceEntry], walls: [WallEntry]) -> scene.Scene {
     text.add("wall W: {wall.x} {wall.y} {wall.to_x} {wall.to_y} {wall.loss}\n")
   }
 
-  scene.parse(text)
+  parser.parse(text)
 }
 
 fn pixels_of(sources: [SourceEntry], walls: [WallEntry]) -> List<F32> {

@@ -1,3 +1,4 @@
+import ./parser
 import ./report
 import ./spectrum
 
@@ -10,7 +11,7 @@ const yard = """
 
 // The shaded map, before and after it's hatched.
 fn pictures(text: Str, contours: Contours) -> (Canvas, Canvas) {
-  site = scene.parse(text)
+  site = parser.parse(text)
   view = View(site.area, 100)
   levels = view.pixel_levels(view.cell_levels(site.soundscape()))
   plain = relief.draw(levels, contours)
@@ -34,7 +35,7 @@ test "the ground is hatched just where the table says that an address would be o
     "address {x},{y}: {spectrum.Decibels.units(2 * x + 1)} {spectrum.Decibels.units(139 - 2 * y)}"
   })
 
-  rows = report.tables(scene.parse("{yard}\n{limits}\n{addresses.join("\n")}")).lines()
+  rows = report.tables(parser.parse("{yard}\n{limits}\n{addresses.join("\n")}")).lines()
   over = Set.of(rows.filter(row => row.contains("over by")).map(row => "{row.cut(' ').0}"))
   expect 100 < over.size < on_lines.size - 100
   for (x, y) in every_pixel() {
@@ -96,8 +97,8 @@ test "limits and zones change no level, under the hatching or in the table" {
   unlimited = "{yard}\naddress Home: 15 7"
   limited = "{unlimited}\nlimit Homes: 0\nlimit Works: 9\nzone Works: 6 -5  25 7  6 12"
   expect pictures(limited, contours).0 == pictures(unlimited, contours).0
-  expect report.tables(scene.parse(limited))
-    .starts_with(report.tables(scene.parse(unlimited)) + "\n")
+  expect report.tables(parser.parse(limited))
+    .starts_with(report.tables(parser.parse(unlimited)) + "\n")
 }
 
 test "a scene with no limit isn't hatched" {

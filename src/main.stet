@@ -5,6 +5,7 @@ import system
 import ./bands { ContourLevel, Contours, Step }
 import ./grid { MapSize, View }
 import ./page
+import ./parser
 import ./report
 import ./scene { Scene }
 
@@ -44,7 +45,7 @@ claim never uses files except [files.read, io.save]
 
 fn read_scene(file: cli.File) -> Scene {
   text = io.read_text(file.path()) catch e { fail Failure.bad_file("{e}") }
-  scene.parse(text) catch mistake {
+  parser.parse(text) catch mistake {
     place = if mistake.line_number is some(number) { "{file.text()}:{number}" } else { file.text() }
     fail Failure.bad_scene("{place}: {mistake.problem.message}")
   }

@@ -1,7 +1,8 @@
 import shading { Rgb }
-import ./spectrum { to_tenths }
 import ./geometry
+import ./parser
 import ./reading { Reader }
+import ./spectrum { to_tenths }
 
 // At 200 pixels, a pixel is half a meter.
 const yard = """
@@ -16,7 +17,7 @@ const yard = """
 const contours = Contours { lowest: 40, highest: 80, step: 5 }
 
 fn yard_map() -> Canvas {
-  site = scene.parse(yard)
+  site = parser.parse(yard)
   draw(site, View(site.area, 200), contours)
 }
 
@@ -32,7 +33,7 @@ test "each symbol is drawn at its place, with north at the top" {
 
 test "open ground has the color of the level that an address there would be given" {
   picture = yard_map()
-  soundscape = scene.parse(yard).soundscape()
+  soundscape = parser.parse(yard).soundscape()
   spots: [(Int, Int); 3] = [(20, 75), (90, 110), (190, 80)]
   shown = spots.map(((x, y)) => {
     level = soundscape.heard_at(geometry.Point { x: 5 * x, y: 600 - 5 * y }).level()
@@ -57,7 +58,7 @@ test "a contour is numbered on its line, and not where others crowd it" {
 test "each number on the map is the level of the ground under it" {
   (lowest, highest, step, expected) =
     each((40, 80, 5, [50, 55, 60, 65]), (51, 63, 4, [51, 55, 59, 63]), (58, 58, 300, [58]))
-  site = scene.parse("area 0 0 100 60\nsource Pump: 20 30  1  80 80 80 80 80 80 80 80")
+  site = parser.parse("area 0 0 100 60\nsource Pump: 20 30  1  80 80 80 80 80 80 80 80")
   picture = draw(site, View(site.area, 500), Contours { lowest, highest, step })
   numbers = Reader(picture).numbers(:small)
   expect Set.of(numbers.map(number => number.number())) == Set.of(expected)
@@ -72,7 +73,7 @@ test "each number on the map is the level of the ground under it" {
 
 // Worked by hand: the home is 60.2 m from the pump, so it's 35.6 dB down, and 15 for the fence.
 test "each name is beside its symbol, and an address has its level" {
-  site = scene.parse(yard)
+  site = parser.parse(yard)
   reader = Reader(draw(site, View(site.area, 400), contours))
   expect reader.has_beside("Pump", :name, vec2(80.0, 60.0))
   expect reader.has_beside("Home: 36.4", :name, vec2(320.0, 80.0))
@@ -81,7 +82,7 @@ test "each name is beside its symbol, and an address has its level" {
 }
 
 test "a bent barrier is named once, on the first of its segments that has room" {
-  site = scene.parse(
+  site = parser.parse(
     "{yard}\nwall Hedge: -50 0 -40 0  1\nwall Hedge: 10 5 10 25  1\nwall Hedge: 10 25 40 25  1"
   )
   reader = Reader(draw(site, View(site.area, 200), contours))
@@ -99,7 +100,7 @@ test "where there's room for one label, a source comes first, then an address, t
     ("{wall}\n{address}\n{hidden_source}", [0, 1, 0]),
     ("{wall}\n{hidden_source}", [0, 0, 1]),
   )
-  site = scene.parse("area 0 0 100 10\n{lines}")
+  site = parser.parse("area 0 0 100 10\n{lines}")
   reader = Reader(draw(site, View(site.area, 200), contours))
   found = [reader.find("Pump", :name), reader.find("Home", :name), reader.find("Fence", :small)]
   expect found.map(places => places.size) == expected
@@ -113,14 +114,14 @@ test "a label goes left of its symbol, and not over a symbol or a barrier on its
     ("source Pump: 50 5 {levels}\nwall Fence: 62 0 62 10  5", "Pump"),
     ("source {"W".repeat(20)}: 62 5 {levels}\naddress Home: 50 5", "Home"),
   )
-  site = scene.parse("area 0 0 100 10\n{lines}")
+  site = parser.parse("area 0 0 100 10\n{lines}")
   labels = Reader(draw(site, View(site.area, 200), contours)).find(name, :name)
   expect labels.map(label => label.center().x < 100) == [true]
 }
 
 test "a contour's number never takes an address's room" {
   // The 55 contour runs down the strip just east of the home, where both would like to be.
-  site = scene.parse(
+  site = parser.parse(
     "area 0 0 100 14\nsource Pump: 20 7  1  80 80 80 80 80 80 80 80\naddress Home: 52 7"
   )
   reader = Reader(draw(site, View(site.area, 500), contours))
@@ -128,13 +129,14 @@ test "a contour's number never takes an address's room" {
 }
 
 test "a berm that runs far off the map is named" {
-  site = scene.parse("{yard}\nberm Railway: 10 25 900 25  5")
+  site = parser.parse("{yard}\nberm Railway: 10 25 900 25  5")
   expect Reader(draw(site, View(site.area, 400), contours)).find("Railway", :small).size == 1
 }
 
 test "an address on the area's east edge is labeled" {
-  site =
-    scene.parse("area 0 0 92 40\nsource Pump: 9 9  1  80 80 80 80 80 80 80 80\naddress Home: 92 20")
+  site = parser.parse(
+    "area 0 0 92 40\nsource Pump: 9 9  1  80 80 80 80 80 80 80 80\naddress Home: 92 20"
+  )
   expect Reader(draw(site, View(site.area, 200), contours)).find("Home", :name).size == 1
 }
 
@@ -152,7 +154,7 @@ fn Place.meters(self, width: Side, height: Side) -> (Int, Int) {
 
 // A map of one entry. The scene's own source is off the map, so it takes no room.
 fn lone_map(width: Side, height: Side, entry: Str) -> Reader {
-  site = scene.parse("area 0 0 {width} {height}\nsource Far: -900 0  1  0 0 0 0 0 0 0 0\n{entry}")
+  site = parser.parse("area 0 0 {width} {height}\nsource Far: -900 0  1  0 0 0 0 0 0 0 0\n{entry}")
   Reader(draw(site, View(site.area, 200), contours))
 }
 
@@ -331,7 +333,7 @@ test "two bars in a yard and a row of six houses each have a label that's plainl
     ("11 Market Sq: 55.1", 140, 95),
   ]
   spots = labeled.map(((_, x, y)) => vec2(x, 160 - y) * 1000 / 220)
-  site = scene.parse(market_square)
+  site = parser.parse(market_square)
   reader = Reader(draw(site, View(site.area, 1000), contours))
   for i, (text, _, _) in labeled {
     expect reader.find(text, :name).map(label => reader.is_label_of(label, spots[i], spots))
@@ -356,7 +358,7 @@ test "however sources and addresses crowd, each label is clearly nearest its own
   })
 
   site =
-    scene.parse("area 0 0 100 60\nsource Far: -900 0  1  0 0 0 0 0 0 0 0\n{entries.join("\n")}")
+    parser.parse("area 0 0 100 60\nsource Far: -900 0  1  0 0 0 0 0 0 0 0\n{entries.join("\n")}")
   reader = Reader(draw(site, View(site.area, 300), contours))
   spots = crowd.map(one => vec2(F64(west + one.east), F64(60 - south - one.north)) * 3)
   for i, neighbor in crowd {
@@ -368,7 +370,7 @@ test "however sources and addresses crowd, each label is clearly nearest its own
 }
 
 fn map_of(text: Str, size: grid.MapSize) -> Canvas {
-  site = scene.parse(text)
+  site = parser.parse(text)
   draw(site, View(site.area, size), contours)
 }
 
@@ -400,7 +402,7 @@ test "an address that's over is labeled before the others, and isn't hidden by t
 }
 
 test "with a contour at every decibel, the loudest ground is plainly hatched" {
-  site = scene.parse("""
+  site = parser.parse("""
     area 0 0 1500 1000
     source Bar: 750 500 3 88 83 76 76 74 70 63 54
     address Far Farm: 1200 800

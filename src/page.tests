@@ -1,8 +1,9 @@
+import ./parser
 import ./reading { Reader }
 import ./spectrum { Decibels }
 
 fn yard_page(area: Str, contours: Contours) -> Canvas {
-  site = scene.parse("area {area}\nsource Pump: 20 45  1  80 80 80 80 80 80 80 80")
+  site = parser.parse("area {area}\nsource Pump: 20 45  1  80 80 80 80 80 80 80 80")
   draw(site, View(site.area, 100), contours)
 }
 
@@ -67,14 +68,14 @@ test "the scale's caption is the ground between its ticks, on a map of any exten
 }
 
 test "the page has the scene's title, or else a plain one" {
-  site = scene.parse("title Mill Lane\narea 0 0 9 9\nsource Pump: 2 4  1  80 80 80 80 80 80 80 80")
+  site = parser.parse("title Mill Lane\narea 0 0 9 9\nsource Pump: 2 4  1  80 80 80 80 80 80 80 80")
   expect Reader(draw(site, View(site.area, 100), usual)).find("Mill Lane", :title).size == 1
   expect Reader(yard_page("0 0 9 9", usual)).find("Noise contours", :title).size == 1
 }
 
 test "a long title stays inside the margins" {
   title = "WM".repeat(60)
-  site = scene.parse("title {title}\narea 0 0 9 9\nsource Pump: 2 4  1  80 80 80 80 80 80 80 80")
+  site = parser.parse("title {title}\narea 0 0 9 9\nsource Pump: 2 4  1  80 80 80 80 80 80 80 80")
   page = draw(site, View(site.area, 100), usual)
   inked = List.filled_by(page.width, x => x).filter(x => page.at(x, 39) != white)
   expect (inked.first(), inked.last()) == (24, 664)  // The last stroke is centered on the margin.
@@ -113,7 +114,7 @@ test "the page has room for the most bands and the fewest, and for any shape of 
 }
 
 fn page_with(limits: Str, area: Str = "0 0 100 60", size: grid.MapSize = 100) -> Canvas {
-  site = scene.parse("area {area}\nsource Pump: 20 45  1  80 80 80 80 80 80 80 80\n{limits}")
+  site = parser.parse("area {area}\nsource Pump: 20 45  1  80 80 80 80 80 80 80 80\n{limits}")
   draw(site, View(site.area, size), usual)
 }
 

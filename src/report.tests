@@ -1,8 +1,8 @@
-import ./scene
+import ./parser
 
 // The first address's row, with single spaces.
 fn first_row(text: Str) -> Text {
-  address_table(scene.parse(text)).lines()[1].words().list().join(" ")
+  address_table(parser.parse(text)).lines()[1].words().list().join(" ")
 }
 
 // Worked by hand: 100 m is 20 dB down, and the barrier takes off 1 to 8 dB more.
@@ -99,7 +99,7 @@ fn source_line(ending: Ending, x: Int) -> Text {
 
 // What a reader sees of the source's name. It's the same however its accents are encoded.
 fn shown(ending: Ending) -> Text {
-  unicode.nfd(address_table(scene.parse("area 0 0 9 9\n{source_line(ending, 0)}\naddress A: 1 0")))
+  unicode.nfd(address_table(parser.parse("area 0 0 9 9\n{source_line(ending, 0)}\naddress A: 1 0")))
 }
 
 test "a scene is refused at the first source that the table would print as an earlier one" (
@@ -109,16 +109,16 @@ test "a scene is refused at the first source that the table would print as an ea
   text = "area 0 0 9 9\n{lines.join("\n")}\naddress Cafe 2: 1 0\nwall Cafe 2: 1 1 2 2  5"
   tables = endings.map(shown)
   if [1, 2, 3].first_where(i => tables[..i].has(tables[i])) is some(repeat) {
-    expect scene.parse(text) fails scene.Mistake { line_number: repeat + 2, .. }
+    expect parser.parse(text) fails parser.Mistake { line_number: repeat + 2, .. }
   } else {
-    expect scene.parse(text).sources.size == 4
+    expect parser.parse(text).sources.size == 4
   }
 }
 
 test "each octave is judged by its own figure, even where dB(A) is within" {
   octave = each(0..8)
   figures = List.filled_by(8, i => if i == octave { "{60 + i}.9" } else { "{61 + i}" }).join(" ")
-  site = scene.parse("""
+  site = parser.parse("""
     area 0 0 9 9
     source Pump: 0 0  1  61 62 63 64 65 66 67 68
     address Home: 1 0
@@ -135,8 +135,8 @@ test "an exemption finds its source just when the table would print their names 
   (entered, named) = (each(Ending.all), each(Ending.all))
   text = "area 0 0 9 9\n{source_line(entered, 0)}\nexempt Caf{named.text}"
   if shown(entered) == shown(named) {
-    expect scene.parse(text).sources[0].is_exempt
+    expect parser.parse(text).sources[0].is_exempt
   } else {
-    expect scene.parse(text) fails scene.Mistake { line_number: 3, problem: :unknown_source }
+    expect parser.parse(text) fails parser.Mistake { line_number: 3, problem: :unknown_source }
   }
 }

@@ -2,13 +2,14 @@ import ./bands { Contours }
 import ./canvas { Canvas }
 import ./geometry { Point }
 import ./map
+import ./parser
 import ./reading { Reader }
 import ./scene { Scene }
 import ./spectrum
 
 // A pixel is half a meter. The source is faint and off the map, so there's nothing else to see.
 fn scene_of(lines: Str) -> Scene {
-  scene.parse("area 0 0 150 100\nsource Far: -900 0  1  0 0 0 0 0 0 0 0\n{lines}")
+  parser.parse("area 0 0 150 100\nsource Far: -900 0  1  0 0 0 0 0 0 0 0\n{lines}")
 }
 
 fn map_of(site: Scene) -> Canvas {
@@ -98,7 +99,7 @@ test "a label whose only room is in a stricter zone is left out" {
 }
 
 test "a zone that a stricter one nearly covers is labeled in the strip that's left" {
-  site = scene.parse("""
+  site = parser.parse("""
     area 0 0 300 200
     source Bar: 20 20 3 88 83 76 76 74 70 63 54
     limit Industry: 70
