@@ -1,5 +1,7 @@
 // Reads the officer's file, which has a line for each source, barrier, address, limit, zone and
 // exemption. README.md gives the format.
+part colons
+
 import unicode
 import ./acoustics { Barrier, Distance, Level, Loss, Source }
 import ./geometry { Coordinate, Point, Polygon, Segment }
@@ -42,9 +44,6 @@ pub data Mistake { line_number: Int?, problem: Problem }
 
 // Meters and decibels are both written to a tenth, so a length's `units` are its decimeters.
 type Number = Decimal(1)
-
-const number_marks = ascii_set("+-.")
-const ordinal_endings: List<Text> = ["st", "nd", "rd", "th"]
 
 // A zone may come before its limit, so their mistakes are only found once every line is read.
 data LimitEntry { limit: Limit, line_number: Int }
@@ -224,14 +223,7 @@ fn parse_address(text: Str) -> Address {
 }
 
 fn parse_limit(text: Str) -> Limit {
-  (name, after) = split_name(text)
-  masked = without_times(text)
-  (_, masked_after) = split_name(masked)
-
-  // Otherwise "Night: 22:00-07:00", with its figure left out, would be a limit of 0 dB.
-  if masked_after != after { fail Problem.no_name }
-  if has_number_after_colon(name) { fail Problem.numbers_twice }
-
+  (name, after) = split_name(text, :figures)
   words = unicode.words(after)
   if words.size != 1 and words.size != 1 + octave_count { fail Problem.limit_numbers }
 
@@ -263,76 +255,24 @@ fn parse_exemption(text: Str, line_number: Int) -> Exemption {
 
 // Reads "NAME: NUMBERS".
 fn parse_named(text: Str, fewest_numbers: Int) -> (Text, List<Number>) {
-  (name, after) = split_name(text)
-  if has_number_after_colon(name) or could_end_in(name, fewest_numbers) {
-    fail Problem.numbers_twice
-  }
-
+  (name, after) = split_name(text, :numbers(fewest_numbers))
   (name, parse_numbers(after))
 }
 
 // The name, and what follows the last colon.
-fn split_name(text: Str) -> (Text, Str) {
+fn split_name(text: Str, expected: Expected) -> (Text, Str) {
   (before, some(after)) = text.cut_last(':') else fail Problem.no_name
   name = parse_name(before) else fail Problem.no_name
-  (name, after)
+  match doubt_about(text, expected) {
+    some(:number_in_name | :entry_after_time) => fail Problem.numbers_twice
+    some(:minutes_as_figure) => fail Problem.no_name
+    none => (name, after)
+  }
 }
 
 fn parse_name(text: Str) -> Text? {
   name = unicode.trim(text)
   if name.is_empty() { none } else { name.replace("\t", " ") }
-}
-
-// A name may have colons of its own. But a number after one may be the entry's, however mistyped,
-// and then the rest is a note or another entry, whose numbers mustn't be used.
-fn has_number_after_colon(name: Str) -> Bool {
-  // With the colon that ends the name, a time's seconds aren't taken for a figure.
-  without_times("{name}:").split(':').list()[1..].any(starts_with_number)
-}
-
-fn starts_with_number(text: Str) -> Bool {
-  (_, rest) = unicode.split_prefix_where(text, c => c.is_space() or c is '+' | '-' | '−' | '.')
-  rest.bytes is ['0'..='9', ..]
-}
-
-// An entry's own colon may look like a time's, as in "Fence 2:30 0 30 20 10". So no colon at all
-// may be followed by a whole entry's worth of numbers.
-fn could_end_in(name: Str, fewest_numbers: Int) -> Bool {
-  name.split(':').list()[1..].any(part => count_leading_numbers(part) >= fewest_numbers)
-}
-
-// Puts a word in place of each time of day, so that neither its colons nor its digits count.
-fn without_times(text: Str) -> Text {
-  parts = text.split(':').list()
-  var masked: Text = parts[0], follows_time = false
-  for i in 1..parts.size {
-    (before, hours) = unicode.split_suffix_where(masked, c => c.is_digit())
-    (digits, after) = unicode.split_prefix_where(parts[i], c => c.is_digit())
-    is_sixtieths = digits.size == 2 and digits < "60" and not (after.bytes is ['.', '0'..='9', ..])
-    is_hours = hours.to_int() is some(0..=24) and not (before.bytes is [.., 'A'..='Z' | 'a'..='z'])
-
-    // What follows the last colon is a figure, and not seconds.
-    is_time = is_sixtieths and (is_hours or (follows_time and i < parts.size - 1))
-    if is_time {
-      masked.truncate(before.size)
-      masked.add("time{after}")
-    } else {
-      masked.add(":{parts[i]}")
-    }
-
-    follows_time = is_time and after.is_empty()
-  }
-
-  masked
-}
-
-// The last number may run straight into other text, as in "84#", though "5th" is a word.
-fn count_leading_numbers(text: Str) -> Int {
-  words = unicode.words(text)
-  count = words.find_where(word => Number.read(word) is none) else return words.size
-  (digits, rest) =
-    unicode.split_prefix_where(words[count].trim_chars(number_marks), c => c.is_digit())
-  if digits.is_empty() or ordinal_endings.has(rest.lower_ascii()) { count } else { count + 1 }
 }
 
 fn parse_numbers(text: Str) -> List<Number> {
