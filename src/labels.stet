@@ -19,13 +19,9 @@ const leader_gap = 1.5         // between its end and its label's padding
 const leader_clearance = 4.0   // from any other leader, or any other label's padding
 const joined_clearance = 8.0   // around a label that has a leader
 const barrier_clearance = 2.0  // between a barrier and any label's padding
-const rounding_error = 0.001
 
-// So are these. A gap is between a label's padding and what it names. A barrier with another near
-// it may have its name closer, and at any step along it.
-const usual_gap = symbols.marker_radius + 0.5
-const close_gap = 4.0
-const close_step = 8.0
+// The pixels between a label's padding and what it names.
+pub const usual_gap = symbols.marker_radius + 0.5
 
 const leader_growth = 1.12
 
@@ -36,29 +32,29 @@ const leader_directions = List.filled_by(32, i => {
 
 data Label { text: Lettering, center: Spot, leader: Line? = none }
 
-// One straight piece of a barrier.
-pub data NamedLine { name: Text, line: Line }
-
 // The left end of the baseline, which is in the middle of a pixel so that the text is crisp.
-fn start_of(text: Lettering, center: Spot) -> Spot {
+pub fn start_of(text: Lettering, center: Spot) -> Spot {
   (center + vec2(-text.width(), text.height) / 2).map(pixels => pixels.floor() + 0.5)
 }
 
-// A marker is a source's or an address's symbol. `taken` has the labels' bounds.
+// A marker is a source's or an address's symbol. `taken` has the labels' bounds, and `lines` their
+// leaders.
 pub type Labels {
   map_size: Spot,
-  barriers: List<NamedLine>,
-  barrier_lines: Nearby<Line>,
+  barriers: Nearby<Line>,
   markers: Nearby<Spot>,
   taken: Nearby<Rectangle> = Nearby(),
   lines: Nearby<Line> = Nearby(),
   placed: List<Label> = [],
 }
 
-pub fn Labels.new(map_size: Spot, markers: [Spot], barriers: [NamedLine]) -> Labels {
+pub fn Labels.new(map_size: Spot, markers: [Spot], barriers: [Line]) -> Labels {
   reach = Rectangle.around(map_size / 2, map_size).grown(barrier_clearance)
-  barrier_lines = nearby.of_lines(barriers.map(barrier => barrier.line), reach)
-  Labels { map_size, barriers, barrier_lines, markers: nearby.of_markers(markers) }
+  Labels {
+    map_size,
+    barriers: nearby.of_lines(barriers, reach),
+    markers: nearby.of_markers(markers),
+  }
 }
 
 fn size_of(text: Lettering) -> Spot { vec2(text.width() + 2 * padding, text.height + 2 * padding) }
@@ -80,55 +76,11 @@ pub fn Labels.add_name(edit self, text: Lettering, marker: Spot) -> Bool {
   true
 }
 
-// Names a barrier beside the middle of the part that's on the map, or else farther along it.
-// Returns false if there's no room where it can't be taken for another's.
-pub fn Labels.add_along(edit self, text: Lettering, barrier: NamedLine) -> Bool {
-  origin = vec2(0.0, 0.0)
-
-  // A line has some width, so it shows even if it's a pixel outside.
-  reach = Rectangle { top_left: origin, bottom_right: @map_size }.grown(1)
-  shown = barrier.line.clipped_to(reach) else return false
+// The centers where there's room for a label beside any of the spots, with the best first.
+pub fn Labels.room_beside(self, text: Lettering, spots: [Spot], gap: F64) -> List<Spot> {
   size = size_of(text)
-
-  // Most barriers in a town have no room at all, so the longer search is only for those that do.
-  length = max((shown.to - shown.from).length(), close_step)
-  usual_stops: List<F64> = [0.5, 0.25, 0.75, 0.0, 1.0]
-  for (stops, gap) in [(usual_stops, usual_gap), (outward(0, 1, close_step / length), close_gap)] {
-    var found_room = false
-    for along in stops {
-      spot = shown.from.mix(shown.to, along).max(origin).min(@map_size)
-      for center in centers_beside(spot, size, gap) {
-        if not @has_room(Rectangle.around(center, size)) { continue }
-
-        found_room = true
-        if @is_nearest_barrier(barrier.name, shown, text, start_of(text, center)) {
-          @place(Label { text, center })
-          return true
-        }
-      }
-    }
-
-    if not found_room { break }
-  }
-
-  false
-}
-
-// Whether no barrier of another name is nearer than `own` is, to the text's strokes or to its
-// middle. A tie is allowed, since a wall may stand on a berm.
-fn Labels.is_nearest_barrier(self, name: Str, own: Line, text: Lettering, start: Spot) -> Bool {
-  middle = start + vec2(text.width(), -text.height) / 2
-  to_middle = own.distance_to(middle) - rounding_error
-
-  // A blank can't mislead.
-  to_strokes = (text.gap_to(start, own) else return true) - rounding_error
-  around = text.bounds(start).grown(max(to_middle, to_strokes))
-  not @barriers.any(other => {
-    if not other.line.touches(around) or other.name == name { return false }
-
-    other.line.distance_to(middle) < to_middle
-      or (text.gap_to(start, other.line) is some(gap) and gap < to_strokes)
-  })
+  centers = spots.flat_map(spot => centers_beside(spot, size, gap))
+  centers.filter(center => @has_room(Rectangle.around(center, size)))
 }
 
 fn Labels.place(edit self, take label: Label) {
@@ -143,20 +95,6 @@ fn centers_beside(spot: Spot, size: Spot, gap: F64) -> List<Spot> {
   reach = size / 2 + vec2(gap, gap)
   sides = [(1, 0), (-1, 0), (0, -1), (0, 1), (1, -1), (1, 1), (-1, -1), (-1, 1)]
   sides.map(((x, y)) => spot + reach * vec2(F64(x), F64(y)))
-}
-
-// The middle of a range, and then each step to either side of it.
-pub fn outward(low: F64, high: F64, step: F64) -> List<F64> {
-  if low > high { return [] }
-
-  middle = (low + high) / 2
-  var numbers: List<F64> = [middle], offset = step
-  while middle + offset <= high {
-    numbers.extend([middle - offset, middle + offset])
-    offset += step
-  }
-
-  numbers
 }
 
 fn Labels.standing_alone(self, text: Lettering, marker: Spot) -> Label? {
@@ -228,7 +166,7 @@ fn Labels.has_room(self, bounds: Rectangle, clearance: F64 = 0) -> Bool {
     and not @taken.any(wide, other => other.overlaps(wide))
     and not @markers.any(grown, spot => symbols.marker_bounds(spot).overlaps(grown))
     and not @lines.any(around, line => line.touches(around))
-    and not @barrier_lines.any(margin, line => line.touches(margin))
+    and not @barriers.any(margin, line => line.touches(margin))
 }
 
 // Whether a leader from `marker` may run along this line. It may cross barriers.

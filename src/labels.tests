@@ -1,12 +1,8 @@
 const map_size = vec2(200.0, 100.0)
 const name = Lettering("Home", 10)
 
-fn as_walls(lines: [Line]) -> List<NamedLine> {
-  lines.map(line => NamedLine { name: "Wall", line })
-}
-
 fn side_chosen(symbol: Spot, barriers: [Line]) -> Spot? {
-  var labels = Labels(map_size, [symbol], as_walls(barriers))
+  var labels = Labels(map_size, [symbol], barriers)
   if not labels.add_name(name, symbol) { return none }
   (labels.placed[0].center - symbol).map(offset => offset.sign())
 }
@@ -94,7 +90,7 @@ test "symbols that overlap count as one, and those that are just apart don't" {
 test "a leader crosses barriers, and goes as far as it has to" {
   // The walls are too close together for a label, except at the far end of the map.
   walls = List.filled_by(45, i => Line { from: vec2(20 * F64(i), 0), to: vec2(20 * F64(i), 100) })
-  var labels = Labels(vec2(1000.0, 100.0), [vec2(10.0, 50.0)], as_walls(walls))
+  var labels = Labels(vec2(1000.0, 100.0), [vec2(10.0, 50.0)], walls)
   expect labels.add_name(name, vec2(10.0, 50.0))
   expect labels.placed[0].center.x > 900 and labels.leaders().size == 1
 }

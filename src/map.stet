@@ -1,11 +1,12 @@
 // The map itself: the shaded levels, with the scene and its labels drawn over them.
 import vectors { vec2 }
 import ./bands { Contours }
+import ./barriers
 import ./canvas { Canvas, Rectangle, Spot }
 import ./diamonds { Surroundings }
 import ./grid { Grid, View }
 import ./hatching
-import ./labels { Labels, NamedLine }
+import ./labels { Labels }
 import ./lettering { Lettering }
 import ./relief
 import ./scene { Scene }
@@ -29,25 +30,20 @@ pub fn draw(scene: Scene, view: View, contours: Contours) -> Canvas {
 
   map_size = vec2(F64(view.width), F64(view.height))
   whole_map = Rectangle.around(map_size / 2, map_size)
-  barriers = scene.barriers.map(named => (named.kind, view.project_line(named.barrier.line)))
+  pieces = barriers.pieces(scene.barriers, view)
   sources = scene.sources.map(named => view.project(named.source.position))
   houses = clear_of_sources(houses_of(scene, view), sources, whole_map)
   addresses = houses.map(house => house.spot)
   outlines = zones.outlines(scene.ordinance, view)
 
-  named_lines = scene.barriers.map(named => NamedLine {
-    name: named.name,
-    line: view.project_line(named.barrier.line),
-  })
-
-  var labels = Labels(map_size, addresses + sources, named_lines)
+  var labels = Labels(map_size, addresses + sources, pieces.map(piece => piece.line))
   add_names(edit labels, scene, houses, view)
   zones.add_labels(edit labels, outlines, small_height, whole_map)
-  add_barrier_names(edit labels, named_lines)
+  barriers.add_names(edit labels, pieces, small_height, whole_map)
   add_contour_numbers(edit labels, levels, contours)
 
   symbols.draw_zones(edit canvas, outlines.map(outline => outline.sides), whole_map)
-  symbols.draw_barriers(edit canvas, barriers)
+  symbols.draw_barriers(edit canvas, pieces.map(piece => (piece.kind, piece.line)))
   for line in labels.leaders() { symbols.draw_leader(edit canvas, line) }
   draw_markers(edit canvas, houses, sources)
   labels.draw(edit canvas)
@@ -97,15 +93,6 @@ fn add_names(edit labels: Labels, scene: Scene, houses: [House], view: View) {
 
   for house in houses.sorted_by(house => not house.is_over) {
     _ = labels.add_name(Lettering(house.label, name_height), house.spot)
-  }
-}
-
-// The segments of a bent barrier share a name, which is only written once.
-fn add_barrier_names(edit labels: Labels, barriers: [NamedLine]) {
-  var written = Set<Text>()
-  for named in barriers {
-    if written.has(named.name) { continue }
-    if labels.add_along(Lettering(named.name, small_height), named) { written.add(named.name) }
   }
 }
 

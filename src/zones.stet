@@ -2,10 +2,11 @@
 import vectors { vec2 }
 import ./canvas { Line, Rectangle, Spot }
 import ./grid { View }
-import ./labels { Labels, outward }
+import ./labels { Labels }
 import ./lettering { Lettering }
 import ./ordinance { Figure, Ordinance }
 import ./spectrum { brief }
+import ./steps { outward }
 
 // These are in pixels.
 const clearance = 5.0  // between a label and an outline
