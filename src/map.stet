@@ -9,7 +9,7 @@ import ./hatching
 import ./labels { Labels }
 import ./lettering { Lettering }
 import ./relief
-import ./scene { Scene }
+import ./scene { Address, Scene }
 import ./spectrum { to_tenths }
 import ./symbols
 import ./zones
@@ -20,8 +20,11 @@ const small_height = 9.0
 const contour_number_spacing = 320.0
 const contour_number_clearance = 11
 
-// An address as the map shows it.
-data House { label: Text, spot: Spot, is_over: Bool }
+// A source or an address as the map shows it.
+data Marker { label: Text, spot: Spot }
+
+// An address is a house if it's within its limit, and a diamond if it's over.
+data Markers { sources: List<Marker>, diamonds: List<Marker>, houses: List<Marker> }
 
 pub fn draw(scene: Scene, view: View, contours: Contours) -> Canvas {
   levels = view.pixel_levels(view.cell_levels(scene.soundscape()))
@@ -31,13 +34,16 @@ pub fn draw(scene: Scene, view: View, contours: Contours) -> Canvas {
   map_size = vec2(F64(view.width), F64(view.height))
   whole_map = Rectangle.around(map_size / 2, map_size)
   pieces = barriers.pieces(scene.barriers, view)
-  sources = scene.sources.map(named => view.project(named.source.position))
-  houses = clear_of_sources(houses_of(scene, view), sources, whole_map)
-  addresses = houses.map(house => house.spot)
+  markers = markers_of(scene, view, whole_map)
   outlines = zones.outlines(scene.ordinance, view)
 
-  var labels = Labels(map_size, addresses + sources, pieces.map(piece => piece.line))
-  add_names(edit labels, scene, houses, view)
+  // Whatever is labeled first has the best chance of room.
+  in_order = markers.sources + markers.diamonds + markers.houses
+  var labels = Labels(map_size, spots_of(in_order), pieces.map(piece => piece.line))
+  for marker in in_order {
+    _ = labels.add_name(Lettering(marker.label, name_height), marker.spot)
+  }
+
   zones.add_labels(edit labels, outlines, small_height, whole_map)
   barriers.add_names(edit labels, pieces, small_height, whole_map)
   add_contour_numbers(edit labels, levels, contours)
@@ -45,55 +51,39 @@ pub fn draw(scene: Scene, view: View, contours: Contours) -> Canvas {
   symbols.draw_zones(edit canvas, outlines.map(outline => outline.sides), whole_map)
   symbols.draw_barriers(edit canvas, pieces.map(piece => (piece.kind, piece.line)))
   for line in labels.leaders() { symbols.draw_leader(edit canvas, line) }
-  draw_markers(edit canvas, houses, sources)
+  markers.draw(edit canvas)
   labels.draw(edit canvas)
   canvas
 }
 
-fn houses_of(scene: Scene, view: View) -> List<House> {
+fn markers_of(scene: Scene, view: View, map: Rectangle) -> Markers {
+  sources = scene.sources.map(named => Marker {
+    label: named.name,
+    spot: view.project(named.source.position),
+  })
+
   soundscape = scene.soundscape()
-  scene.addresses.map(address => {
-    heard = soundscape.heard_at(address.position)
-    House {
-      label: "{address.name}: {to_tenths(heard.level())}",
-      spot: view.project(address.position),
-      is_over: scene.ordinance.allowed_at(address.position).is_exceeded_by(heard),
-    }
-  })
+  var diamonds = List<Marker>(), houses = List<Marker>()
+  for Address { name, position } in scene.addresses {
+    heard = soundscape.heard_at(position)
+    marker = Marker { label: "{name}: {to_tenths(heard.level())}", spot: view.project(position) }
+    is_over = scene.ordinance.allowed_at(position).is_exceeded_by(heard)
+    if is_over { diamonds.push(marker) } else { houses.push(marker) }
+  }
+
+  // A diamond moves aside if a source is in its way, and its label follows it.
+  surroundings = Surroundings(map, spots_of(sources), spots_of(houses))
+  for edit diamond in diamonds { diamond.spot = surroundings.spot_for(diamond.spot) }
+  Markers { sources, diamonds, houses }
 }
 
-// Moves aside each address that's over and has a source in its way. Its label follows it.
-fn clear_of_sources(houses: [House], sources: [Spot], map: Rectangle) -> List<House> {
-  within = houses.filter_map(house => if house.is_over { none } else { house.spot })
-  surroundings = Surroundings(map, sources, within)
-  houses.map(house => if house.is_over {
-    House { ..house, spot: surroundings.spot_for(house.spot) }
-  } else {
-    house
-  })
-}
+fn spots_of(markers: [Marker]) -> List<Spot> { markers.map(marker => marker.spot) }
 
-// Addresses that are over go on top, so that no other symbol can hide one.
-fn draw_markers(edit canvas: Canvas, houses: [House], sources: [Spot]) {
-  for house in houses {
-    if not house.is_over { symbols.draw_address(edit canvas, house.spot) }
-  }
-
-  for spot in sources { symbols.draw_source(edit canvas, spot) }
-
-  for house in houses {
-    if house.is_over { symbols.draw_address_over(edit canvas, house.spot) }
-  }
-}
-
-fn add_names(edit labels: Labels, scene: Scene, houses: [House], view: View) {
-  for named in scene.sources {
-    _ = labels.add_name(Lettering(named.name, name_height), view.project(named.source.position))
-  }
-
-  for house in houses.sorted_by(house => not house.is_over) {
-    _ = labels.add_name(Lettering(house.label, name_height), house.spot)
-  }
+// Diamonds go on top, so that no other symbol can hide that an address is over.
+fn Markers.draw(self, edit canvas: Canvas) {
+  for house in @houses { symbols.draw_address(edit canvas, house.spot) }
+  for source in @sources { symbols.draw_source(edit canvas, source.spot) }
+  for diamond in @diamonds { symbols.draw_address_over(edit canvas, diamond.spot) }
 }
 
 fn add_contour_numbers(edit labels: Labels, levels: Grid, contours: Contours) {
