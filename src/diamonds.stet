@@ -6,8 +6,10 @@ import ./nearby { Nearby }
 import ./symbols { diamond_radius }
 
 // These are in pixels, between the middles of a diamond and a source.
-const clearance = 13.5  // Neither covers the other.
-const beside = 16.0     // They're plainly together.
+const beside = 16.0          // They're plainly together.
+const clearance = 13.5       // Neither covers the other.
+const clear_of_dot = 11.0    // The diamond covers part of the bull's-eye's ring, but not its dot.
+const clear_of_middle = 8.0  // It covers part of the dot too, but not the very middle.
 
 // The ways that a diamond may move, shortest first: by 2 to 28 pixels, in 16 directions.
 const moves = List.filled_by(14 * 16, i => {
@@ -33,7 +35,7 @@ pub fn Surroundings.spot_for(self, address: Spot) -> Spot {
   if @first_clear(whole, clearance) is some(free) { return free }
 
   // In a heap of sources, it covers as little of them as it can.
-  for gap in [clearance, 11.0, 8.0] {
+  for gap in [clearance, clear_of_dot, clear_of_middle] {
     if @first_clear(spots, gap) is some(free) { return free }
   }
 

@@ -13,20 +13,33 @@ import ./symbols { ink }
 const spacing = 8
 const tile_side = 32
 
+// A line grows from faint to bold as the share of the ground that contours cover goes between
+// these.
+const sparse_contours: F32 = 0.12
+const crowded_contours: F32 = 0.45
+
+// Lightness goes by the green in a color, which is most of what the eye sees.
+const darkest_light_ground: F32 = 0.15
+const lightest_under_white: F32 = 0.5  // A white line wouldn't show on a lighter pixel.
+
+// How much of its color a line lays over a pixel when it's faint, and how much more when it's bold.
+data Pen { color: Rgb, faint: F32, extra: F32 }
+
+const dark_pen = Pen { color: ink, faint: 0.5, extra: 0.5 }
+const light_pen = Pen { color: white, faint: 0.18, extra: 0.42 }
+
 pub fn is_on_line(x: Int, y: Int) -> Bool { (x + y) % spacing == 0 }
 
 // Darker on light ground, and lighter on dark. That goes by the ground all around, since by each
 // pixel a line would flicker at every contour. A faint line would be lost among close contours, so
 // there it's bolder.
 pub fn line_color(pixel: Rgb, ground: Ground) -> Rgb {
-  boldness = smoothstep(0.12, 0.45, ground.crowding)
+  boldness = smoothstep(sparse_contours, crowded_contours, ground.crowding)
 
-  // Beside a bundle of contours, the pixel may be too light for a light line to show.
-  if ground.color.g > 0.15 or pixel.g > 0.5 {
-    pixel.mix(ink, 0.5 + 0.5 * boldness)
-  } else {
-    pixel.mix(white, 0.18 + 0.42 * boldness)
-  }
+  // Beside a bundle of contours, a pixel may be light though the ground around it is dark.
+  is_light = ground.color.g > darkest_light_ground or pixel.g > lightest_under_white
+  pen = if is_light { dark_pen } else { light_pen }
+  pixel.mix(pen.color, pen.faint + pen.extra * boldness)
 }
 
 // The sound is only worked out for the pixels of the lines, a square tile at a time.

@@ -19,10 +19,10 @@ const ramp = [
   srgb(0x4f1a63),
 ]
 
-const line_color = srgb(0x2a1a2e)
-const line_opacity = 0.85
-const line_width = 1.5  // pixels
-const line_reach = 6.0  // how many pixels away a contour still counts as around
+const contour_color = srgb(0x2a1a2e)
+const contour_opacity = 0.85
+const contour_width = 1.5  // pixels
+const contour_reach = 6.0  // how many pixels away a contour still counts as around
 
 // The color of each band.
 pub fn palette(contours: Contours) -> List<Rgb> {
@@ -71,11 +71,11 @@ pub data Ground { color: Rgb, crowding: F32 = 0 }
 pub fn ground_at(levels: Grid, x: Int, y: Int, contours: Contours, colors: [Rgb]) -> Ground {
   NearestLine { contour, pixels_above } = nearest_line(levels, x, y, contours)
   band_color = colors[if pixels_above > 0 { contour + 1 } else { contour }]
-  if pixels_above.abs() > line_reach { return Ground { color: band_color } }
+  if pixels_above.abs() > contour_reach { return Ground { color: band_color } }
 
   lines_per_pixel = levels.slope_toward(x, y, edge(contours, contour)) / F32(contours.step)
-  crowding = min(lines_per_pixel * line_width, 1)
-  Ground { color: band_color.mix(line_color, crowding * line_opacity), crowding }
+  crowding = min(lines_per_pixel * contour_width, 1)
+  Ground { color: band_color.mix(contour_color, crowding * contour_opacity), crowding }
 }
 
 // A contour is drawn where a level starts to round up into the band above it.
@@ -84,6 +84,6 @@ fn edge(contours: Contours, index: Int) -> F32 { F32(contours.level(index)) - 0.
 fn shade(nearest: NearestLine, colors: [Rgb]) -> Rgb {
   NearestLine { contour, pixels_above } = nearest
   fill = colors[contour].mix(colors[contour + 1], smoothstep(-0.5, 0.5, pixels_above))
-  line = smoothstep(line_width / 2 + 0.75, line_width / 2 - 0.75, pixels_above.abs())
-  fill.mix(line_color, line * line_opacity)
+  line = smoothstep(contour_width / 2 + 0.75, contour_width / 2 - 0.75, pixels_above.abs())
+  fill.mix(contour_color, line * contour_opacity)
 }
