@@ -93,28 +93,35 @@ pub fn Lettering.bounds(self, start: Spot) -> Rectangle {
   }.grown(pen_radius * @scale())
 }
 
+// Visits each glyph with the left end of its baseline. A unit of the outlines is `scale` long.
+fn Lettering.each_glyph(self, start: Spot, scale: F64, visit: fn(Glyph, Spot)) {
+  var origin = start
+  for glyph in @glyphs {
+    visit(glyph, origin)
+    origin.x += (glyph.width + letter_gap) * scale
+  }
+}
+
 // How far a spot is from the middle of the nearest stroke, or none if the text is blank.
 pub fn Lettering.distance_to(self, start: Spot, spot: Spot) -> F64? {
-  var nearest = F64.infinity(), offset = (spot - start) / @scale()
-  for glyph in @glyphs {
-    nearest = min(nearest, glyph.distance_to(offset))
-    offset.x -= glyph.width + letter_gap
-  }
+  // This measures from the spot and in the outlines' own units, so no stroke has to be scaled.
+  var nearest = F64.infinity()
+  @each_glyph((start - spot) / @scale(), 1, (glyph, origin) => {
+    nearest = min(nearest, glyph.distance_to(-origin))
+  })
 
   if nearest == F64.infinity() { none } else { nearest * @scale() }
 }
 
 // How near a line comes to the middle of any stroke, or none if the text is blank.
 pub fn Lettering.gap_to(self, start: Spot, line: Line) -> F64? {
-  var nearest = F64.infinity(), origin = start
-  for glyph in @glyphs {
+  var nearest = F64.infinity()
+  @each_glyph(start, @scale(), (glyph, origin) => {
     for stroke in glyph.lines {
       drawn = Line { from: origin + stroke.from * @scale(), to: origin + stroke.to * @scale() }
       nearest = min(nearest, drawn.gap_to(line))
     }
-
-    origin.x += (glyph.width + letter_gap) * @scale()
-  }
+  })
 
   if nearest == F64.infinity() { none } else { nearest }
 }
@@ -123,8 +130,7 @@ pub fn Lettering.gap_to(self, start: Spot, line: Line) -> F64? {
 pub fn Lettering.draw(self, edit canvas: Canvas, start: Spot, color: Rgb, spread: F64 = 0) {
   scale = @scale()
   radius = pen_radius * scale + spread
-  var origin = start
-  for glyph in @glyphs {
+  @each_glyph(start, scale, (glyph, origin) => {
     bounds = Rectangle {
       top_left: origin + vec2(0.0, -ascent) * scale,
       bottom_right: origin + vec2(glyph.width, descent) * scale,
@@ -133,9 +139,7 @@ pub fn Lettering.draw(self, edit canvas: Canvas, start: Spot, color: Rgb, spread
     canvas.paint(bounds.grown(radius + 1), color, spot => {
       glyph.distance_to((spot - origin) / scale) * scale - radius
     })
-
-    origin.x += (glyph.width + letter_gap) * scale
-  }
+  })
 }
 
 fn Glyph.distance_to(self, spot: Spot) -> F64 {
