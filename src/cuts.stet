@@ -1,7 +1,7 @@
 // How far each source has to come down, by the procedure that README.md gives.
 import parallel
 import ./ordinance { Allowed }
-import ./scene { Scene }
+import ./scene { NamedSource, Scene }
 import ./spectrum { Band, Decibels, Spectrum, band_count, decibels, silence, to_tenths }
 
 // The step by which a cut is made, or given back.
@@ -42,11 +42,11 @@ pub fn orders(scene: Scene) -> List<Order> {
   }
 
   listeners = listeners_in(scene)
-  exempt = scene.sources.map(named => named.is_exempt)
-  breaches = exempt_breaches(listeners, exempt)
+  cuttable = Cuttable(scene.sources)
+  breaches = exempt_breaches(listeners, cuttable)
   if not breaches.is_empty() { fail OutOfReach { breaches } }
 
-  cuts = needed_cuts(listeners, exempt)
+  cuts = needed_cuts(listeners, cuttable)
   parallel.filled_by(cuts.size, source => {
     cut = cuts[source]
     if cut == 0 { return Order { cut, needed_for: none } }
@@ -55,6 +55,25 @@ pub fn orders(scene: Scene) -> List<Order> {
 }
 
 spec fn cuts_in(ordered: [Order]) -> [Decibels] { ordered.map(order => order.cut) }
+
+// The positions of the sources that aren't exempt, in order, among `source_count` in all. With
+// flags in their place, every notch would cost a pass over the exempt ones too.
+type Cuttable { positions: List<Size>, source_count: Size }
+
+fn Cuttable.new(sources: [NamedSource]) -> Cuttable {
+  claim result.source_count == sources.size
+  claim result.exempt_flags() == sources.map(named => named.is_exempt)
+
+  all = List.filled_by(sources.size, source => Size(source))
+  Cuttable {
+    positions: all.filter(source => not sources[source].is_exempt),
+    source_count: sources.size,
+  }
+}
+
+spec fn Cuttable.exempt_flags(self) -> [Bool] {
+  List.filled_by(@source_count, source => not @positions.has(source))
+}
 
 // An address. `alone` has what it hears of each source before any cut.
 data Listener { alone: List<Spectrum>, allowed: Allowed }
@@ -105,37 +124,11 @@ fn is_anyone_over(listeners: [Listener], cuts: [Decibels]) -> Bool {
   listeners.any(listener => listener.allowed.is_exceeded_by(listener.heard(shares)))
 }
 
-// On a tie, it's the one whose row is earlier.
-fn furthest_over(listeners: [Listener], cuts: [Decibels]) -> Breach? {
-  claim (result is none) == all_are_within(listeners, cuts)
+// Every figure that's exceeded with these shares of the sources' power, in the order of the rows.
+fn breaches_with(listeners: [Listener], shares: [F64]) -> List<Breach> {
+  claim (result.size == 0)
+    == every listener in listeners { listener.allowed.is_met_by(listener.heard(shares)) }
 
-  shares = cuts.map(share_left)
-  var furthest: Breach? = none
-  for address, listener in listeners {
-    heard = listener.heard(shares)
-    for band in 0..band_count {
-      excess = listener.allowed.excess(heard, band) else continue
-      if furthest is some(earlier) and earlier.excess >= excess { continue }
-      furthest = Breach { address, band, excess }
-    }
-  }
-
-  furthest
-}
-
-spec fn exempt_alone_are_over(listeners: [Listener], exempt: [Bool]) -> Bool {
-  shares = exempt.map(is_exempt => if is_exempt { 1.0 } else { 0.0 })
-  exempt.has(true)
-    and any listener in listeners { not listener.allowed.is_met_by(listener.heard(shares)) }
-}
-
-// The rows that would still be over if every source that isn't exempt were silent.
-fn exempt_breaches(listeners: [Listener], exempt: [Bool]) -> List<Breach> {
-  claim (result.size > 0) == exempt_alone_are_over(listeners, exempt)
-
-  if not exempt.has(true) { return [] }  // Silence has no level.
-
-  shares = exempt.map(is_exempt => if is_exempt { 1.0 } else { 0.0 })
   var breaches = List<Breach>()
   for address, listener in listeners {
     heard = listener.heard(shares)
@@ -148,72 +141,112 @@ fn exempt_breaches(listeners: [Listener], exempt: [Bool]) -> List<Breach> {
   breaches
 }
 
+// On a tie, it's the one whose row is earlier.
+fn furthest_over(listeners: [Listener], cuts: [Decibels]) -> Breach? {
+  claim (result is none) == all_are_within(listeners, cuts)
+
+  breaches_with(listeners, cuts.map(share_left)).max_by(breach => breach.excess)
+}
+
+spec fn exempt_alone_are_over(listeners: [Listener], exempt: [Bool]) -> Bool {
+  shares = exempt.map(is_exempt => if is_exempt { 1.0 } else { 0.0 })
+  exempt.has(true)
+    and any listener in listeners { not listener.allowed.is_met_by(listener.heard(shares)) }
+}
+
+// The rows that would still be over if every source that isn't exempt were silent.
+fn exempt_breaches(listeners: [Listener], cuttable: Cuttable) -> List<Breach> {
+  claim (result.size > 0) == exempt_alone_are_over(listeners, cuttable.exempt_flags())
+
+  var shares = List.filled(cuttable.source_count, 1.0)
+  for source in cuttable.positions { shares[source] = 0 }
+  spec exempt = cuttable.exempt_flags()
+  prove identical(shares, exempt.map(is_exempt => if is_exempt { 1.0 } else { 0.0 }))
+  prove shares.has(1.0) == exempt.has(true)
+  if not shares.has(1.0) { return [] }  // Silence has no level.
+
+  breaches_with(listeners, shares)
+}
+
 // This only ends if the exempt sources alone put nobody over.
-fn needed_cuts(listeners: [Listener], exempt: [Bool]) -> List<Decibels> {
-  claim result.size == exempt.size
-  claim every source, cut in result {
-    if exempt[source] { cut == 0 }
-  }
+fn needed_cuts(listeners: [Listener], cuttable: Cuttable) -> List<Decibels> {
+  claim result.size == cuttable.source_count
+  claim every source, cut in result { cuttable.positions.has(source) or cut == 0 }
 
   claim all_are_within(listeners, result)
   claim every source, cut in result {
     cut == 0 or (cut > 0 and is_anyone_over(listeners, with_cut(result, source, cut - 0.1)))
   }
 
-  cuttable =
-    List.filled_by(exempt.size, source => Size(source)).filter(source => not exempt[source])
-  var cuts = List.filled(exempt.size, Decibels(0))
+  var lowering = Lowering(cuttable.source_count)
 
   // Once is enough, but the claims then needn't rely on how the cuts were chosen.
-  while furthest_over(listeners, cuts) is some(breach) {
-    cut_from(breach.excess, listeners, cuttable, edit cuts)
+  while furthest_over(listeners, lowering.cuts) is some(breach) {
+    lowering.cut_from(breach.excess, listeners, cuttable)
   }
 
+  var cuts = lowering.cuts
   while give_back(listeners, edit cuts) {}
   cuts
 }
 
+// The cuts so far. The share that each leaves is kept too, since it's slow to work out.
+type Lowering { cuts: List<Decibels>, shares: List<F64> }
+  claim @shares.size == @cuts.size
+  claim every source, cut in @cuts { identical(@shares[source], share_left(cut)) }
+
+fn Lowering.new(source_count: Size) -> Lowering {
+  cuts = List.filled(source_count, Decibels(0))
+  Lowering { cuts, shares: cuts.map(share_left) }
+}
+
+fn Lowering.cut_a_notch(edit self, source: Size) {
+  @cuts[source] += notch
+  @shares[source] = share_left(@cuts[source])
+}
+
 // The procedure's first part, from the greatest excess down. A cut raises no level, so a row that's
 // been passed can't be that far over again, and one pass takes all of an excess's steps in order.
-fn cut_from(greatest: Decibels, listeners: [Listener], cuttable: [Size], edit cuts: [Decibels]) {
-  claim every source, cut in cuts { cut >= (old cuts)[source] }
-  claim every source, cut in cuts { cuttable.has(source) or cut == (old cuts)[source] }
+fn Lowering.cut_from(edit self, greatest: Decibels, listeners: [Listener], cuttable: Cuttable) {
+  claim only_deepens(old @cuts, @cuts, cuttable)
 
-  var shares = cuts.map(share_left)
   var last_excess = List.filled(listeners.size, greatest)  // Each can only have fallen since.
   for tenths in reverse 1..=greatest.units {
     target = Decibels.units(tenths)
     for address, listener in listeners {
       if last_excess[address] < target { continue }
-      last_excess[address] = listener.cut_below(target, cuttable, edit cuts, edit shares)
+      last_excess[address] = @cut_below(target, listener, cuttable)
     }
+  }
+}
+
+// No cut is less than it was, and an exempt source's is the same.
+spec fn only_deepens(before: [Decibels], after: [Decibels], cuttable: Cuttable) -> Bool {
+  after.size == before.size and every source, cut in after {
+    cut >= before[source] and (cuttable.positions.has(source) or cut == before[source])
   }
 }
 
 // Cuts until no band's excess is as much as `target`. Returns no less than the greatest that's
 // left.
-fn Listener.cut_below(
-  self,
+fn Lowering.cut_below(
+  edit self,
   target: Decibels,
-  cuttable: [Size],
-  edit cuts: [Decibels],
-  edit shares: [F64],
+  listener: Listener,
+  cuttable: Cuttable,
 ) -> Decibels {
-  claim every source, cut in cuts { cut >= (old cuts)[source] }
-  claim every source, cut in cuts { cuttable.has(source) or cut == (old cuts)[source] }
+  claim only_deepens(old @cuts, @cuts, cuttable)
 
-  var heard = @heard(shares), left = Decibels(0)
+  var heard = listener.heard(@shares), left = Decibels(0)
   for band in 0..band_count {
-    while @allowed.excess(heard, band) is some(excess) {
+    while listener.allowed.excess(heard, band) is some(excess) {
       if excess < target {
         left = max(left, excess)
         break
       }
 
-      source = @loudest(band, cuttable, shares)
-      cuts[source] += notch
-      shares[source] = share_left(cuts[source])
-      heard = @heard(shares)
+      @cut_a_notch(listener.loudest(band, cuttable.positions, @shares))
+      heard = listener.heard(@shares)
     }
   }
 

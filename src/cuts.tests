@@ -32,8 +32,7 @@ fn Street.lowered_by(self, cuts: [Decibels]) -> Scene {
 
 fn Street.no_cuts(self) -> List<Decibels> { List.filled(@sources.size, Decibels(0)) }
 
-// The procedure a step at a time, in the ticket's words. It enters the lowered scene anew each
-// time.
+// The level in dB(A), and then in each octave.
 fn levels_of(heard: Spectrum) -> List<Decibels> {
   [to_tenths(heard.level())] + heard.octaves.map(power => to_tenths(decibels(power)))
 }
@@ -59,6 +58,7 @@ fn changed(cuts: [Decibels], source: Int, change: Decibels) -> List<Decibels> {
   List.filled_by(cuts.size, i => if i == source { cuts[i] + change } else { cuts[i] })
 }
 
+// The procedure a step at a time, in README.md's words. It enters the lowered scene anew each time.
 fn Street.orders_by_hand(self, exempt: [Int] = []) -> List<Order> {
   var cuts = @no_cuts()
   while @most_exceeded(cuts) is some(row) {
