@@ -7,6 +7,7 @@ import server/scenarios {
 }
 import ./canvas { Canvas, Spot }
 import ./reading { Reader }
+import ./samples
 
 // Worked by hand: 80 dB in every octave is 87.0 dB(A). Midway, each source is 14.0 dB down. Behind
 // the fence, the pump is 20 + 15 dB down and the fan is 26.0 + 15 dB down.
@@ -320,23 +321,7 @@ test "a level that rounds to the figure is within it" with scenarios {
 
 test "Canal Street has a general limit and two zones" with scenarios {
   text = """
-    title Canal Street, Friday night
-    area 0 0 300 200
-    source Generator: 58 138 7 84 82 77 73 70 67 62 55
-    source The Anchor bar: 150 62 3 88 83 76 76 74 70 63 54
-    source Café Luna: 196 48 3 74 72 69 71 69 64 58 50
-    source Loading dock: 244 146 10 76 73 70 69 68 66 61 53
-    wall Generator screen: 40 124 76 124 6 8 10 12 15 18 20 20
-    wall Generator screen: 76 124 76 150 6 8 10 12 15 18 20 20
-    wall Patio wall: 128 76 170 76 5 6 8 10 12 14 16 18
-    berm Dock berm: 206 166 222 120 8
-    berm Dock berm: 222 120 268 108 8
-    address 4 Mill Lane: 52 84
-    address 17 Mill Lane: 24 176
-    address 12 Canal Street: 146 112
-    address 30 Canal Street: 104 36
-    address Alder School: 150 172
-    address Riverside Flats: 256 72
+    {samples.canal_street}
     limit Homes: 50 62 - - - - - - -
     limit Shops: 60
     limit School: 45
@@ -581,23 +566,7 @@ test "the bar is cut, though the exempt generator is louder" with scenarios {
 
 test "with the loading dock exempt, the rest of Canal Street comes down further" with scenarios {
   text = """
-    title Canal Street, Friday night
-    area 0 0 300 200
-    source Generator: 58 138 7 84 82 77 73 70 67 62 55
-    source The Anchor bar: 150 62 3 88 83 76 76 74 70 63 54
-    source Café Luna: 196 48 3 74 72 69 71 69 64 58 50
-    source Loading dock: 244 146 10 76 73 70 69 68 66 61 53
-    wall Generator screen: 40 124 76 124 6 8 10 12 15 18 20 20
-    wall Generator screen: 76 124 76 150 6 8 10 12 15 18 20 20
-    wall Patio wall: 128 76 170 76 5 6 8 10 12 14 16 18
-    berm Dock berm: 206 166 222 120 8
-    berm Dock berm: 222 120 268 108 8
-    address 4 Mill Lane: 52 84
-    address 17 Mill Lane: 24 176
-    address 12 Canal Street: 146 112
-    address 30 Canal Street: 104 36
-    address Alder School: 150 172
-    address Riverside Flats: 256 72
+    {samples.canal_street}
     limit Homes 22:00-07:00: 50  62 - - - - - - -
     limit Shops: 60
     zone Shops: 80 20  220 20  220 70  80 70
@@ -756,33 +725,17 @@ test "a name may have a time, or a colon that a word follows" with scenarios {
 }
 
 test "behind walls side by side, only the greater loss counts" with scenarios {
-  text = """
-    area 0 0 1500 1000
-    source Bar: 400 600 3 88 83 76 76 74 70 63 54
-    wall Bar's screen: 300 700 500 700 10
-    wall School fence: 300 708 500 708 3
-    wall West wall: 750 400 750 600 10
-    wall East wall: 758 400 758 600 3
-    address School: 400 800
-    """
   printed = """
     Address  dB(A)    63   125   250   500    1k    2k    4k   8k  Loudest source
     School    32.1  41.5  36.5  29.5  29.5  27.5  23.5  16.5  7.5  Bar (32.1)
 
     """
-  with_tool(() => { expect outcome_of(text) == CommandResult { stdout: printed } })
+  with_tool(() => {
+    expect outcome_of(samples.walls_side_by_side) == CommandResult { stdout: printed }
+  })
 }
 
 test "an address in two zones is held to the stricter" with scenarios {
-  text = """
-    area 0 0 300 200
-    source Bar: 20 20 3 88 83 76 76 74 70 63 54
-    limit Industry: 70
-    zone Industry: 100 58  200 58  200 140  100 140
-    limit Homes: 45
-    zone Homes: 100 58  200 58  200 132.6  100 132.6
-    address Lodge: 104 62
-    """
   printed = """
     Address  dB(A)    63   125   250   500    1k    2k    4k    8k  Loudest source
     Lodge     48.7  58.1  53.1  46.1  46.1  44.1  40.1  33.1  24.1  Bar (48.7)
@@ -794,16 +747,12 @@ test "an address in two zones is held to the stricter" with scenarios {
     Bar     3.7  Lodge, dB(A)
 
     """
-  with_tool(() => { expect outcome_of(text) == CommandResult { stdout: printed } })
+  with_tool(() => {
+    expect outcome_of(samples.zone_within_zone) == CommandResult { stdout: printed }
+  })
 }
 
 test "ground that's over needs no cut, if no address is on it" with scenarios {
-  text = """
-    area 0 0 1500 1000
-    source Bar: 750 500 3 88 83 76 76 74 70 63 54
-    address Far Farm: 1200 800
-    limit Homes: 60
-    """
   printed = """
     Address   dB(A)    63   125   250   500    1k    2k    4k   8k  Loudest source
     Far Farm   33.5  42.9  37.9  30.9  30.9  28.9  24.9  17.9  8.9  Bar (33.5)
@@ -815,18 +764,12 @@ test "ground that's over needs no cut, if no address is on it" with scenarios {
     Bar     0.0  -
 
     """
-  with_tool(() => { expect outcome_of(text) == CommandResult { stdout: printed } })
+  with_tool(() => {
+    expect outcome_of("{samples.lone_bar}\nlimit Homes: 60") == CommandResult { stdout: printed }
+  })
 }
 
 test "an address at a source is judged where it is, though its diamond is moved" with scenarios {
-  text = """
-    area 0 0 1500 1000
-    source Bar: 750 500 3 88 83 76 76 74 70 63 54
-    source Pump: 300 300 1 75 72 70 68 66 62 58 50
-    address Flat: 752 500
-    address Pump House: 300 300
-    limit Homes: 60
-    """
   printed = """
     Address     dB(A)    63   125   250   500    1k    2k    4k    8k  Loudest source
     Flat         82.1  91.5  86.5  79.5  79.5  77.5  73.5  66.5  57.5  Bar (82.1)
@@ -841,7 +784,9 @@ test "an address at a source is judged where it is, though its diamond is moved"
     Pump    10.7  Pump House, dB(A)
 
     """
-  with_tool(() => { expect outcome_of(text) == CommandResult { stdout: printed } })
+  with_tool(() => {
+    expect outcome_of(samples.flat_above_bar) == CommandResult { stdout: printed }
+  })
 }
 
 // The rest of these tests read the saved picture, and compare it with a calculation on paper.

@@ -2,6 +2,7 @@ import shading { Rgb }
 import ./geometry
 import ./parser
 import ./reading { Reader }
+import ./samples
 import ./spectrum { to_tenths }
 
 // At 200 pixels, a pixel is half a meter.
@@ -16,15 +17,15 @@ const yard = """
 
 const contours = Contours { lowest: 40, highest: 80, step: 5 }
 
-fn yard_map() -> Canvas {
-  site = parser.parse(yard)
-  draw(site, View(site.area, 200), contours)
+pub fn map_of(text: Str, size: grid.MapSize, drawn: Contours = contours) -> Canvas {
+  site = parser.parse(text)
+  draw(site, View(site.area, size), drawn)
 }
 
 fn hex(color: Rgb) -> u32 { color.opaque().to_packed() }
 
 test "each symbol is drawn at its place, with north at the top" {
-  picture = yard_map()
+  picture = map_of(yard, 200)
   expect hex(picture.at(40, 30)) == hex(symbols.ink)
   expect hex(picture.at(100, 110)) == hex(symbols.ink)
   expect hex(picture.at(160, 100)) == hex(shading.srgb(0x3f6b35))
@@ -32,7 +33,7 @@ test "each symbol is drawn at its place, with north at the top" {
 }
 
 test "open ground has the color of the level that an address there would be given" {
-  picture = yard_map()
+  picture = map_of(yard, 200)
   soundscape = parser.parse(yard).soundscape()
   spots: [(Int, Int); 3] = [(20, 75), (90, 110), (190, 80)]
   shown = spots.map(((x, y)) => {
@@ -58,8 +59,8 @@ test "a contour is numbered on its line, and not where others crowd it" {
 test "each number on the map is the level of the ground under it" {
   (lowest, highest, step, expected) =
     each((40, 80, 5, [50, 55, 60, 65]), (51, 63, 4, [51, 55, 59, 63]), (58, 58, 300, [58]))
-  site = parser.parse("area 0 0 100 60\nsource Pump: 20 30  1  80 80 80 80 80 80 80 80")
-  picture = draw(site, View(site.area, 500), Contours { lowest, highest, step })
+  text = "area 0 0 100 60\nsource Pump: 20 30  1  80 80 80 80 80 80 80 80"
+  picture = map_of(text, 500, Contours { lowest, highest, step })
   numbers = Reader(picture).numbers(:small)
   expect Set.of(numbers.map(number => number.number())) == Set.of(expected)
 
@@ -73,8 +74,7 @@ test "each number on the map is the level of the ground under it" {
 
 // Worked by hand: the home is 60.2 m from the pump, so it's 35.6 dB down, and 15 for the fence.
 test "each name is beside its symbol, and an address has its level" {
-  site = parser.parse(yard)
-  reader = Reader(draw(site, View(site.area, 400), contours))
+  reader = Reader(map_of(yard, 400))
   expect reader.has_beside("Pump", :name, vec2(80.0, 60.0))
   expect reader.has_beside("Home: 36.4", :name, vec2(320.0, 80.0))
   expect reader.has_beside("Fence", :small, vec2(200.0, 120.0))
@@ -82,10 +82,8 @@ test "each name is beside its symbol, and an address has its level" {
 }
 
 test "a bent barrier is named once, on the first of its segments that has room" {
-  site = parser.parse(
-    "{yard}\nwall Hedge: -50 0 -40 0  1\nwall Hedge: 10 5 10 25  1\nwall Hedge: 10 25 40 25  1"
-  )
-  reader = Reader(draw(site, View(site.area, 200), contours))
+  text = "{yard}\nwall Hedge: -50 0 -40 0  1\nwall Hedge: 10 5 10 25  1\nwall Hedge: 10 25 40 25  1"
+  reader = Reader(map_of(text, 200))
   expect reader.has_beside("Hedge", :small, vec2(20.0, 90.0))
 }
 
@@ -100,8 +98,8 @@ test "where there's room for one label, a source comes first, then an address, t
     ("{wall}\n{address}\n{hidden_source}", [0, 1, 0]),
     ("{wall}\n{hidden_source}", [0, 0, 1]),
   )
-  site = parser.parse("area 0 0 100 10\n{lines}")
-  reader = Reader(draw(site, View(site.area, 200), contours))
+  text = "area 0 0 100 10\n{lines}"
+  reader = Reader(map_of(text, 200))
   found = [reader.find("Pump", :name), reader.find("Home", :name), reader.find("Fence", :small)]
   expect found.map(places => places.size) == expected
 }
@@ -114,30 +112,26 @@ test "a label goes left of its symbol, and not over a symbol or a barrier on its
     ("source Pump: 50 5 {levels}\nwall Fence: 62 0 62 10  5", "Pump"),
     ("source {"W".repeat(20)}: 62 5 {levels}\naddress Home: 50 5", "Home"),
   )
-  site = parser.parse("area 0 0 100 10\n{lines}")
-  labels = Reader(draw(site, View(site.area, 200), contours)).find(name, :name)
+  text = "area 0 0 100 10\n{lines}"
+  labels = Reader(map_of(text, 200)).find(name, :name)
   expect labels.map(label => label.center().x < 100) == [true]
 }
 
 test "a contour's number never takes an address's room" {
   // The 55 contour runs down the strip just east of the home, where both would like to be.
-  site = parser.parse(
-    "area 0 0 100 14\nsource Pump: 20 7  1  80 80 80 80 80 80 80 80\naddress Home: 52 7"
-  )
-  reader = Reader(draw(site, View(site.area, 500), contours))
+  text = "area 0 0 100 14\nsource Pump: 20 7  1  80 80 80 80 80 80 80 80\naddress Home: 52 7"
+  reader = Reader(map_of(text, 500))
   expect reader.find("Home: 56.9", :name).map(label => label.start.x.floor()) == [271]
 }
 
 test "a berm that runs far off the map is named" {
-  site = parser.parse("{yard}\nberm Railway: 10 25 900 25  5")
-  expect Reader(draw(site, View(site.area, 400), contours)).find("Railway", :small).size == 1
+  text = "{yard}\nberm Railway: 10 25 900 25  5"
+  expect Reader(map_of(text, 400)).find("Railway", :small).size == 1
 }
 
 test "an address on the area's east edge is labeled" {
-  site = parser.parse(
-    "area 0 0 92 40\nsource Pump: 9 9  1  80 80 80 80 80 80 80 80\naddress Home: 92 20"
-  )
-  expect Reader(draw(site, View(site.area, 200), contours)).find("Home", :name).size == 1
+  text = "area 0 0 92 40\nsource Pump: 9 9  1  80 80 80 80 80 80 80 80\naddress Home: 92 20"
+  expect Reader(map_of(text, 200)).find("Home", :name).size == 1
 }
 
 // In meters. The area's shorter side leaves room for a label on either side of any barrier.
@@ -154,8 +148,8 @@ fn Place.meters(self, width: Side, height: Side) -> (Int, Int) {
 
 // A map of one entry. The scene's own source is off the map, so it takes no room.
 fn lone_map(width: Side, height: Side, entry: Str) -> Reader {
-  site = parser.parse("area 0 0 {width} {height}\nsource Far: -900 0  1  0 0 0 0 0 0 0 0\n{entry}")
-  Reader(draw(site, View(site.area, 200), contours))
+  text = "area 0 0 {width} {height}\nsource Far: -900 0  1  0 0 0 0 0 0 0 0\n{entry}"
+  Reader(map_of(text, 200))
 }
 
 test "on an empty map, a source or an address anywhere in the area is named" (
@@ -197,20 +191,7 @@ test "a barrier that only grazes the map's corner is named" {
 }
 
 test "of two walls side by side, each is named on its own outer side" {
-  reader = Reader(
-    map_of(
-      """
-        area 0 0 1500 1000
-        source Bar: 400 600 3 88 83 76 76 74 70 63 54
-        wall Bar's screen: 300 700 500 700 10
-        wall School fence: 300 708 500 708 3
-        wall West wall: 750 400 750 600 10
-        wall East wall: 758 400 758 600 3
-        address School: 400 800
-        """,
-      1000,
-    )
-  )
+  reader = Reader(map_of(samples.walls_side_by_side, 1000))
 
   // A pixel is 1.5 m.
   expect reader.find("Bar's screen", :small).map(label => label.center().y > 200) == [true]
@@ -295,10 +276,8 @@ test "a barrier between two others is named close by, or where they leave off, o
   expect hedge_names.sum(name => reader.find(name, :small).size) == count
 }
 
-const canal_street: Str = embed "../examples/canal-street.txt"
-
 test "Canal Street's walls and berm are named" {
-  reader = Reader(map_of(canal_street, 1000))
+  reader = Reader(map_of(samples.canal_street, 1000))
   for name in ["Generator screen", "Patio wall", "Dock berm"] {
     expect reader.find(name, :small).size == 1
   }
@@ -333,8 +312,7 @@ test "two bars in a yard and a row of six houses each have a label that's plainl
     ("11 Market Sq: 55.1", 140, 95),
   ]
   spots = labeled.map(((_, x, y)) => vec2(x, 160 - y) * 1000 / 220)
-  site = parser.parse(market_square)
-  reader = Reader(draw(site, View(site.area, 1000), contours))
+  reader = Reader(map_of(market_square, 1000))
   for i, (text, _, _) in labeled {
     expect reader.find(text, :name).map(label => reader.is_label_of(label, spots[i], spots))
       == [true]
@@ -357,21 +335,19 @@ test "however sources and addresses crowd, each label is clearly nearest its own
     if crowd[i].is_source { "source {entry}  1  0 0 0 0 0 0 0 0" } else { "address {entry}" }
   })
 
-  site =
-    parser.parse("area 0 0 100 60\nsource Far: -900 0  1  0 0 0 0 0 0 0 0\n{entries.join("\n")}")
-  reader = Reader(draw(site, View(site.area, 300), contours))
+  entered = "area 0 0 100 60\nsource Far: -900 0  1  0 0 0 0 0 0 0 0\n{entries.join("\n")}"
+  reader = Reader(map_of(entered, 300))
+  soundscape = parser.parse(entered).soundscape()
   spots = crowd.map(one => vec2(F64(west + one.east), F64(60 - south - one.north)) * 3)
   for i, neighbor in crowd {
-    heard = site.soundscape()
-      .heard_at(geometry.Point { x: 10 * (west + neighbor.east), y: 10 * (south + neighbor.north) })
+    heard = soundscape.heard_at(geometry.Point {
+      x: 10 * (west + neighbor.east),
+      y: 10 * (south + neighbor.north),
+    })
+
     text = if neighbor.is_source { "{names[i]}" } else { "{names[i]}: {to_tenths(heard.level())}" }
     for label in reader.find(text, :name) { expect reader.is_label_of(label, spots[i], spots) }
   }
-}
-
-fn map_of(text: Str, size: grid.MapSize) -> Canvas {
-  site = parser.parse(text)
-  draw(site, View(site.area, size), contours)
 }
 
 // The home is at 36.4 dB(A), and 29.4 dB in each octave.
@@ -402,13 +378,8 @@ test "an address that's over is labeled before the others, and isn't hidden by t
 }
 
 test "with a contour at every decibel, the loudest ground is plainly hatched" {
-  site = parser.parse("""
-    area 0 0 1500 1000
-    source Bar: 750 500 3 88 83 76 76 74 70 63 54
-    address Far Farm: 1200 800
-    limit Homes: {each(60, 50)}
-    """)
-  picture = draw(site, View(site.area, 1000), Contours { ..contours, step: 1 })
+  text = "{samples.lone_bar}\nlimit Homes: {each(60, 50)}"
+  picture = map_of(text, 1000, Contours { ..contours, step: 1 })
 
   // This is the west half of the disc that's over 60, outside the bar's symbol.
   disc = List.filled_by(16 * 32, i => (484 + i % 16, 317 + i / 16)).filter(((x, y)) => {
@@ -459,17 +430,7 @@ fn has_whole_source(picture: Canvas, spot: Spot) -> Bool {
 }
 
 test "the flat above the bar has its diamond, and the bar has its symbol" {
-  picture = map_of(
-    """
-      area 0 0 1500 1000
-      source Bar: 750 500 3 88 83 76 76 74 70 63 54
-      source Pump: 300 300 1 75 72 70 68 66 62 58 50
-      address Flat: 752 500
-      address Pump House: 300 300
-      limit Homes: 60
-      """,
-    1000,
-  )
+  picture = map_of(samples.flat_above_bar, 1000)
   (reader, diamonds) = (Reader(picture), diamonds_in(picture))
   for (source, address, x, y) in [
     ("Bar", "Flat: 82.1", 750, 500),

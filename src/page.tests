@@ -2,17 +2,23 @@ import ./parser
 import ./reading { Reader }
 import ./spectrum { Decibels }
 
-fn yard_page(area: Str, contours: Contours) -> Canvas {
-  site = parser.parse("area {area}\nsource Pump: 20 45  1  80 80 80 80 80 80 80 80")
-  draw(site, View(site.area, 100), contours)
-}
-
 const usual = Contours { lowest: 40, highest: 80, step: 5 }
+
+// The page of a scene that has a pump, and any other lines that are given.
+fn page_with(
+  lines: Str = "",
+  area: Str = "0 0 100 60",
+  size: grid.MapSize = 100,
+  contours: Contours = usual,
+) -> Canvas {
+  site = parser.parse("area {area}\nsource Pump: 20 45  1  80 80 80 80 80 80 80 80\n{lines}")
+  draw(site, View(site.area, size), contours)
+}
 
 expect [0.03, 1.0, 1.9, 42.0, 50.0, 999.0].map(round_length) == [0.02, 1, 1, 20, 50, 500]
 
 test "the legend has each band's color, from quiet to loud" {
-  page = yard_page("0 0 100 60", usual)
+  page = page_with()
   for band, color in relief.palette(usual) { expect page.at(76 + 58 * band + 29, 145) == color }
 }
 
@@ -26,7 +32,7 @@ test "each number in the legend is under the tick where its level's color begins
     (-100, 200, 1, "-100 -64 -28 8 44 80 116 152 188"),
   )
   contours = Contours { lowest, highest, step }
-  page = yard_page("0 0 100 60", contours)
+  page = page_with(contours: contours)
   numbers = Reader(page).numbers(:caption).filter(number => 160 < number.center().y < 180)
   expect numbers.map(number => number.text).join(" ") == expected
 
@@ -46,7 +52,7 @@ test "each number in the legend is under the tick where its level's color begins
 
 test "the scale bar is as long as it says" {
   // A pixel is a meter, so the bar stands for 100 m, and its ticks are 100 pixels apart.
-  page = yard_page("0 0 100 60", usual)
+  page = page_with()
   ticks = List.filled_by(120, i => 512 + i).filter(x => page.at(x, 201).g < 0.5)
   expect ticks == [517, 518, 617, 618]
 }
@@ -58,7 +64,7 @@ test "the scale's caption is the ground between its ticks, on a map of any exten
     (1700.0, 2000.0, "2000 m"),
     (1e8, 1e8, "100000000 m"),
   )
-  page = yard_page("0 0 {side.without_exponent()} {side.without_exponent()}", usual)
+  page = page_with(area: "0 0 {side.without_exponent()} {side.without_exponent()}")
   ticks = List.filled_by(160, i => 470 + i).filter(x => page.at(x, 240).g < 0.5)
   [label] = Reader(page).find(caption, :caption) else panic("the scale has one caption")
   first = ticks.first_where(x => F64(x) > label.start.x + label.width + 2) else panic("a tick")
@@ -68,28 +74,25 @@ test "the scale's caption is the ground between its ticks, on a map of any exten
 }
 
 test "the page has the scene's title, or else a plain one" {
-  site = parser.parse("title Mill Lane\narea 0 0 9 9\nsource Pump: 2 4  1  80 80 80 80 80 80 80 80")
-  expect Reader(draw(site, View(site.area, 100), usual)).find("Mill Lane", :title).size == 1
-  expect Reader(yard_page("0 0 9 9", usual)).find("Noise contours", :title).size == 1
+  expect Reader(page_with("title Mill Lane", "0 0 9 9")).find("Mill Lane", :title).size == 1
+  expect Reader(page_with(area: "0 0 9 9")).find("Noise contours", :title).size == 1
 }
 
 test "a long title stays inside the margins" {
-  title = "WM".repeat(60)
-  site = parser.parse("title {title}\narea 0 0 9 9\nsource Pump: 2 4  1  80 80 80 80 80 80 80 80")
-  page = draw(site, View(site.area, 100), usual)
+  page = page_with("title {"WM".repeat(60)}", "0 0 9 9")
   inked = List.filled_by(page.width, x => x).filter(x => page.at(x, 39) != white)
   expect (inked.first(), inked.last()) == (24, 664)  // The last stroke is centered on the margin.
 }
 
 test "the north arrow points up" {
-  page = yard_page("0 0 100 60", usual)
+  page = page_with()
   ink_in_row =
     [200, 210].map(y => List.filled_by(14, i => 639 + i).count(x => page.at(x, y).g < 0.5))
   expect ink_in_row == [6, 2]
 }
 
 test "the legend has its unit, and the key names each symbol" {
-  page = yard_page("0 0 100 60", usual)
+  page = page_with()
   reader = Reader(page)
   expect reader.has_beside("dB(A)", :caption, vec2(70.0, 147.0))
 
@@ -109,13 +112,9 @@ test "the legend has its unit, and the key names each symbol" {
 
 test "the page has room for the most bands and the fewest, and for any shape of area" {
   area = each("0 0 0.1 0.1", "0 0 9000 0.1", "-100000000 -100000000 100000000 100000000")
-  page = yard_page(area, Contours { lowest: -100, highest: 200, step: each(1, 300) })
+  page =
+    page_with(area: area, contours: Contours { lowest: -100, highest: 200, step: each(1, 300) })
   expect page.width == 688
-}
-
-fn page_with(limits: Str, area: Str = "0 0 100 60", size: grid.MapSize = 100) -> Canvas {
-  site = parser.parse("area {area}\nsource Pump: 20 45  1  80 80 80 80 80 80 80 80\n{limits}")
-  draw(site, View(site.area, size), usual)
 }
 
 test "with a limit, the key explains the hatching, the diamond and the dashes" {
@@ -130,7 +129,7 @@ test "with a limit, the key explains the hatching, the diamond and the dashes" {
     [label] = reader.find(name, :caption) else panic("the key has {name} once")
     before = List.filled_by(26, i => page.at(label.start.x.to_int_clamped(0, 688) - 8 - i, 228))
     expect before.any(pixel => pixel.opaque().to_packed() == color.opaque().to_packed())
-    expect Reader(page_with("")).find(name, :caption).is_empty()
+    expect Reader(page_with()).find(name, :caption).is_empty()
   }
 }
 

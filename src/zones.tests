@@ -1,24 +1,22 @@
-import ./bands { Contours }
 import ./canvas { Canvas }
 import ./geometry { Point }
-import ./map
+import ./map { map_of }
 import ./parser
 import ./reading { Reader }
-import ./scene { Scene }
+import ./samples
 import ./spectrum
 
-// A pixel is half a meter. The source is faint and off the map, so there's nothing else to see.
-fn scene_of(lines: Str) -> Scene {
-  parser.parse("area 0 0 150 100\nsource Far: -900 0  1  0 0 0 0 0 0 0 0\n{lines}")
-}
+// At this size, a pixel of a `quiet_scene` is half a meter.
+const map_size = 300
 
-fn map_of(site: Scene) -> Canvas {
-  map.draw(site, View(site.area, 300), Contours { lowest: 40, highest: 80, step: 5 })
+// The source is faint and off the map, so there's nothing else to see.
+fn quiet_scene(lines: Str) -> Text {
+  "area 0 0 150 100\nsource Far: -900 0  1  0 0 0 0 0 0 0 0\n{lines}"
 }
 
 // The middle of each place where the text is written, in meters.
 fn places_of(text: Str, lines: Str) -> List<Spot> {
-  labels = Reader(map_of(scene_of(lines))).find(text, :small)
+  labels = Reader(map_of(quiet_scene(lines), map_size)).find(text, :small)
   labels.map(label => vec2(label.center().x, 200 - label.center().y) / 2)
 }
 
@@ -27,12 +25,13 @@ fn is_dash(picture: Canvas, x: Int, y: Int) -> Bool {
 }
 
 test "every side of a zone is dashed, even one that's shared or that runs far off the map" {
-  picture = map_of(scene_of("""
+  text = quiet_scene("""
     limit Homes: 45
     limit Shops: 60
     zone Homes: 10 10  70 10  70 90  10 90
     zone Shops: 70 3  70 90  100000000 90
-    """))
+    """)
+  picture = map_of(text, map_size)
   sides = [(20, 180, 1, 0), (140, 30, 0, 1), (20, 20, 1, 0), (20, 30, 0, 1), (170, 20, 1, 0)]
   for (x, y, right, down) in sides {
     along = List.filled_by(117, i => is_dash(picture, x + right * i, y + down * i))
@@ -44,7 +43,7 @@ test "every side of a zone is dashed, even one that's shared or that runs far of
 }
 
 test "a zone that's smaller than the gap between dashes still shows" {
-  picture = map_of(scene_of("limit Inn: 45\nzone Inn: 10.5 89.5  12 89.5  12 88"))
+  picture = map_of(quiet_scene("limit Inn: 45\nzone Inn: 10.5 89.5  12 89.5  12 88"), map_size)
   expect is_dash(picture, 22, 21)
 }
 
@@ -99,17 +98,7 @@ test "a label whose only room is in a stricter zone is left out" {
 }
 
 test "a zone that a stricter one nearly covers is labeled in the strip that's left" {
-  site = parser.parse("""
-    area 0 0 300 200
-    source Bar: 20 20 3 88 83 76 76 74 70 63 54
-    limit Industry: 70
-    zone Industry: 100 58  200 58  200 140  100 140
-    limit Homes: 45
-    zone Homes: 100 58  200 58  200 132.6  100 132.6
-    address Lodge: 104 62
-    """)
-  reader =
-    Reader(map.draw(site, View(site.area, 1000), Contours { lowest: 40, highest: 80, step: 5 }))
+  reader = Reader(map_of(samples.zone_within_zone, 1000))
 
   // The strip is from row 200 to row 224.
   expect reader.find("Industry: 70 dB(A)", :small).map(label => 205 < label.center().y < 219)
@@ -119,7 +108,7 @@ test "a zone that a stricter one nearly covers is labeled in the strip that's le
 
 test "a label moves aside for an address's, and takes a barrier's room" {
   zone = "limit Inn: 45\nzone Inn: 0 45  150 45  150 55  0 55"
-  reader = Reader(map_of(scene_of("{zone}\naddress Mill: 75 50")))
+  reader = Reader(map_of(quiet_scene("{zone}\naddress Mill: 75 50"), map_size))
   expect reader.has_beside("Mill: -52.8", :name, vec2(150.0, 100.0))
   expect reader.find("Inn: 45 dB(A)", :small).map(label => label.start.x + label.width < 142)
     == [true]
@@ -134,8 +123,9 @@ type Corners = List<(Tens, Tens)> where 3 <= it.size <= 7
 
 test "whatever a zone's shape, all of its label is inside it" (corners: Corners) {
   numbers = corners.map(((x, y)) => "{10 * x} {10 * y}").join(" ")
-  site = scene_of("limit Inn: 45\nzone Inn: {numbers}")
-  for label in Reader(map_of(site)).find("Inn: 45 dB(A)", :small) {
+  text = quiet_scene("limit Inn: 45\nzone Inn: {numbers}")
+  site = parser.parse(text)
+  for label in Reader(map_of(text, map_size)).find("Inn: 45 dB(A)", :small) {
     (left, bottom) = (label.start.x.to_int_clamped(0, 300), label.start.y.to_int_clamped(0, 200))
     for x in left..=left + label.width.to_int_clamped(0, 300) {
       for y in bottom - 10..=bottom + 3 {
@@ -159,8 +149,9 @@ test "however zones overlap, a label's figure is the one that applies under all 
     "limit {names[i]}: {5 * plots[i].figure}\nzone {names[i]}: {numbers}"
   })
 
-  site = scene_of("limit Town: 50\nzone Town: 0 0  150 0  150 100  0 100\n{entries.join("\n")}")
-  reader = Reader(map_of(site))
+  text = quiet_scene("limit Town: 50\nzone Town: 0 0  150 0  150 100  0 100\n{entries.join("\n")}")
+  site = parser.parse(text)
+  reader = Reader(map_of(text, map_size))
   for limit in site.ordinance.limits {
     for label in reader.find("{limit.name}: {brief(limit.total)} dB(A)", :small) {
       (left, bottom) = (label.start.x.to_int_clamped(0, 300), label.start.y.to_int_clamped(0, 200))
