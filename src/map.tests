@@ -6,7 +6,7 @@ import ./samples
 import ./spectrum { to_tenths }
 
 // At 200 pixels, a pixel is half a meter.
-const yard = """
+pub const yard = """
   area 0 0 100 60
   source Pump: 20 45  1  80 80 80 80 80 80 80 80
   wall Fence: 50 0 50 60  15
@@ -22,15 +22,15 @@ pub fn map_of(text: Str, size: grid.MapSize, drawn: Contours = contours) -> Canv
   draw(site, View(site.area, size), drawn)
 }
 
-fn hex(color: Rgb) -> u32 { color.opaque().to_packed() }
-
-test "each symbol is drawn at its place, with north at the top" {
-  picture = map_of(yard, 200)
-  expect hex(picture.at(40, 30)) == hex(symbols.ink)
-  expect hex(picture.at(100, 110)) == hex(symbols.ink)
-  expect hex(picture.at(160, 100)) == hex(shading.srgb(0x3f6b35))
-  expect hex(picture.at(160, 40)) == hex(shading.srgb(0x174a8b))
+// A map of one entry. The scene's own source is off the map, so it takes no room.
+pub fn lone_map(width: Side, height: Side, entry: Str) -> Reader {
+  text = "area 0 0 {width} {height}\nsource Far: -900 0  1  0 0 0 0 0 0 0 0\n{entry}"
+  Reader(map_of(text, 200))
 }
+
+pub fn hex(color: Rgb) -> u32 { color.opaque().to_packed() }
+
+// The ground, the symbols and the hatching.
 
 test "open ground has the color of the level that an address there would be given" {
   picture = map_of(yard, 200)
@@ -45,6 +45,41 @@ test "open ground has the color of the level that an address there would be give
 
   expect shown == [4, 3, 0]
 }
+
+test "each symbol is drawn at its place, with north at the top" {
+  picture = map_of(yard, 200)
+  expect hex(picture.at(40, 30)) == hex(symbols.ink)
+  expect hex(picture.at(100, 110)) == hex(symbols.ink)
+  expect hex(picture.at(160, 100)) == hex(shading.srgb(0x3f6b35))
+  expect hex(picture.at(160, 40)) == hex(shading.srgb(0x174a8b))
+}
+
+// The home is at 36.4 dB(A), and 29.4 dB in each octave.
+test "an address that's over in any band has a white mark where a house is dark" {
+  (figures, is_over) =
+    each(("36.4  29.4 - - - - - - 29.4", false), ("36.3", true), ("36.4  - - - - - - - 29.3", true))
+  picture = map_of("{yard}\nlimit Night: {figures}", 200)
+  expect (picture.at(160, 38).g > 0.7) == is_over
+  expect hex(picture.at(157, 40)) == hex(shading.srgb(if is_over { 0xc00018 } else { 0x174a8b }))
+}
+
+test "with a contour at every decibel, the loudest ground is plainly hatched" {
+  text = "{samples.lone_bar}\nlimit Homes: {each(60, 50)}"
+  picture = map_of(text, 1000, Contours { ..contours, step: 1 })
+
+  // This is the west half of the disc that's over 60, outside the bar's symbol.
+  disc = List.filled_by(16 * 32, i => (484 + i % 16, 317 + i / 16)).filter(((x, y)) => {
+    9 < (vec2(F64(x), F64(y)) + 0.5 - vec2(500.0, 333.3)).length() < 15
+  })
+
+  on_lines = disc.filter(((x, y)) => (x + y) % 8 == 0)
+  expect on_lines.size > 20
+  for (x, y) in on_lines {
+    expect [x - 1, x + 1].all(beside => (picture.at(x, y).g - picture.at(beside, y).g).abs() > 0.3)
+  }
+}
+
+// The contours' numbers.
 
 test "a contour is numbered on its line, and not where others crowd it" {
   gentle = Grid.filled_by(41, 41, (x, _) => 54.95 + 0.1 * F32(x - 20))
@@ -72,20 +107,7 @@ test "each number on the map is the level of the ground under it" {
   }
 }
 
-// Worked by hand: the home is 60.2 m from the pump, so it's 35.6 dB down, and 15 for the fence.
-test "each name is beside its symbol, and an address has its level" {
-  reader = Reader(map_of(yard, 400))
-  expect reader.has_beside("Pump", :name, vec2(80.0, 60.0))
-  expect reader.has_beside("Home: 36.4", :name, vec2(320.0, 80.0))
-  expect reader.has_beside("Fence", :small, vec2(200.0, 120.0))
-  expect reader.has_beside("Bank", :small, vec2(320.0, 200.0))
-}
-
-test "a bent barrier is named once, on the first of its segments that has room" {
-  text = "{yard}\nwall Hedge: -50 0 -40 0  1\nwall Hedge: 10 5 10 25  1\nwall Hedge: 10 25 40 25  1"
-  reader = Reader(map_of(text, 200))
-  expect reader.has_beside("Hedge", :small, vec2(20.0, 90.0))
-}
+// Which labels get the room.
 
 test "where there's room for one label, a source comes first, then an address, then a barrier" {
   // The strip is one label high, and everything is at its west end.
@@ -104,6 +126,42 @@ test "where there's room for one label, a source comes first, then an address, t
   expect found.map(places => places.size) == expected
 }
 
+test "an address that's over is labeled before the others, and isn't hidden by them" {
+  // The strip is one label high, and both are at its west end, though only one is in the zone.
+  (quiet, loud) = ("address Inn: 1 5.1", "address Mill: 1 5")
+  picture = map_of(
+    """
+      area 0 0 100 10
+      source Pump: -9 5  1  80 80 80 80 80 80 80 80
+      {each("{quiet}\n{loud}", "{loud}\n{quiet}")}
+      limit Homes: 45
+      zone Homes: -5 5  1 5  -5 0
+      """,
+    200,
+  )
+  reader = Reader(picture)
+  expect [reader.find("Mill", :name).size, reader.find("Inn", :name).size] == [1, 0]
+  expect hex(picture.at(4, 10)) == hex(shading.srgb(0xc00018))
+}
+
+test "a contour's number never takes an address's room" {
+  // The 55 contour runs down the strip just east of the home, where both would like to be.
+  text = "area 0 0 100 14\nsource Pump: 20 7  1  80 80 80 80 80 80 80 80\naddress Home: 52 7"
+  reader = Reader(map_of(text, 500))
+  expect reader.find("Home: 56.9", :name).map(label => label.start.x.floor()) == [271]
+}
+
+// Where the labels go.
+
+// Worked by hand: the home is 60.2 m from the pump, so it's 35.6 dB down, and 15 for the fence.
+test "each name is beside its symbol, and an address has its level" {
+  reader = Reader(map_of(yard, 400))
+  expect reader.has_beside("Pump", :name, vec2(80.0, 60.0))
+  expect reader.has_beside("Home: 36.4", :name, vec2(320.0, 80.0))
+  expect reader.has_beside("Fence", :small, vec2(200.0, 120.0))
+  expect reader.has_beside("Bank", :small, vec2(320.0, 200.0))
+}
+
 test "a label goes left of its symbol, and not over a symbol or a barrier on its right" {
   // The strip is one label high, so the source with the long name has no label.
   levels = "1  80 80 80 80 80 80 80 80"
@@ -115,18 +173,6 @@ test "a label goes left of its symbol, and not over a symbol or a barrier on its
   text = "area 0 0 100 10\n{lines}"
   labels = Reader(map_of(text, 200)).find(name, :name)
   expect labels.map(label => label.center().x < 100) == [true]
-}
-
-test "a contour's number never takes an address's room" {
-  // The 55 contour runs down the strip just east of the home, where both would like to be.
-  text = "area 0 0 100 14\nsource Pump: 20 7  1  80 80 80 80 80 80 80 80\naddress Home: 52 7"
-  reader = Reader(map_of(text, 500))
-  expect reader.find("Home: 56.9", :name).map(label => label.start.x.floor()) == [271]
-}
-
-test "a berm that runs far off the map is named" {
-  text = "{yard}\nberm Railway: 10 25 900 25  5"
-  expect Reader(map_of(text, 400)).find("Railway", :small).size == 1
 }
 
 test "an address on the area's east edge is labeled" {
@@ -144,12 +190,6 @@ type Quarters = Int where 0 <= it <= 4
 
 fn Place.meters(self, width: Side, height: Side) -> (Int, Int) {
   (width * @east / 4, height * @north / 4)
-}
-
-// A map of one entry. The scene's own source is off the map, so it takes no room.
-fn lone_map(width: Side, height: Side, entry: Str) -> Reader {
-  text = "area 0 0 {width} {height}\nsource Far: -900 0  1  0 0 0 0 0 0 0 0\n{entry}"
-  Reader(map_of(text, 200))
 }
 
 test "on an empty map, a source or an address anywhere in the area is named" (
@@ -180,107 +220,6 @@ test "on an empty map, a barrier is named where it shows, however far it runs on
   spot = vec2(F64(x), F64(height - y)) * 200 / F64(max(width, height))
   across = vec2(F64(north), F64(east)) / F64(east).hypot(F64(north))
   expect (labels[0].center() - spot).dot(across).abs() < 35
-}
-
-test "a barrier that has no room beside its middle is named farther along" {
-  expect lone_map(80, 80, "wall Bank: 0 0 12 6  0").find("Bank", :small).size == 1
-}
-
-test "a barrier that only grazes the map's corner is named" {
-  expect lone_map(81, 81, "wall Bank: 79 -1 89 4  0").find("Bank", :small).size == 1
-}
-
-test "of two walls side by side, each is named on its own outer side" {
-  reader = Reader(map_of(samples.walls_side_by_side, 1000))
-
-  // A pixel is 1.5 m.
-  expect reader.find("Bar's screen", :small).map(label => label.center().y > 200) == [true]
-  expect reader.find("School fence", :small).map(label => label.center().y < 194) == [true]
-  expect reader.find("West wall", :small).map(label => label.center().x < 500) == [true]
-  expect reader.find("East wall", :small).map(label => label.center().x > 506) == [true]
-}
-
-// It starts on a map that's 100 m square, and may run off it. These are in meters.
-data Hedge { name: HedgeName, x: Inland, y: Inland, east: Stretch, north: Stretch }
-  where east != 0 or north != 0
-
-type Inland = Int where 20 <= it <= 80
-type Stretch = Int where -70 <= it <= 70
-type HedgeName = Int where 0 <= it <= 2
-
-const hedge_names: List<Text> = ["Yew", "Old privet", "Box"]
-
-// A pixel is half a meter.
-fn Hedge.line(self) -> canvas.Line {
-  from = vec2(F64(@x), F64(100 - @y)) * 2
-  canvas.Line { from, to: from + vec2(F64(@east), F64(0 - @north)) * 2 }
-}
-
-// Checks each name that's on the map against every hedge, and returns how many there are.
-fn count_fair_names(hedges: [Hedge]) -> Int {
-  entries = hedges.map(hedge => {
-    Hedge { name, x, y, east, north } = hedge
-    "wall {hedge_names[name]}: {x} {y} {x + east} {y + north}  0"
-  })
-
-  reader = lone_map(100, 100, entries.join("\n"))
-  var count = 0
-  for name, text in hedge_names {
-    for label in reader.find(text, :small) {
-      // It's judged by its nearest ink and by its middle, which are each known to about a pixel.
-      for dots in [label.ink(), List.filled(1, label.center())] {
-        nearest = [true, false].map(is_own => {
-          lines = hedges.filter(hedge => (hedge.name == name) == is_own).map(hedge => hedge.line())
-          lines.flat_map(line => dots.map(dot => line.distance_to(dot))).min() else F64.infinity()
-        })
-
-        expect nearest[0] < nearest[1] + 1
-      }
-
-      count += 1
-    }
-  }
-
-  count
-}
-
-test "however barriers crowd, no name is nearer to a barrier of another name than to its own" (
-  hedges: [Hedge; 5],
-) {
-  _ = count_fair_names(hedges)
-}
-
-type Apart = Int where 0 <= it <= 20
-
-test "two barriers side by side are both named, at any slant and however close" (apart: Apart) {
-  (east, north) = each((30, 0), (0, 30), (30, 30), (30, -9))
-  first = Hedge { name: 0, x: 35, y: 35, east, north }
-  second = if east > north {
-    Hedge { ..first, name: 2, y: 35 + apart }
-  } else {
-    Hedge { ..first, name: 2, x: 35 + apart }
-  }
-
-  expect count_fair_names([first, second]) == 2
-}
-
-test "a barrier between two others is named close by, or where they leave off, or not at all" {
-  // They all cross the map, except that the outer two may have a gap from x = 20 to 45.
-  (apart, pieces, count) =
-    each((14, [(-70, 0), (0, 70)], 3), (3, [(-70, -30), (-5, 70)], 3), (3, [(-70, 0), (0, 70)], 2))
-  walls = [("Box", 50 - apart), ("Old privet", 50 + apart)].flat_map(((name, y)) => {
-    pieces.map(((from, to)) => "wall {name}: {50 + from} {y} {50 + to} {y}  0")
-  })
-
-  reader = lone_map(100, 100, "wall Yew: -20 50 120 50  0\n{walls.join("\n")}")
-  expect hedge_names.sum(name => reader.find(name, :small).size) == count
-}
-
-test "Canal Street's walls and berm are named" {
-  reader = Reader(map_of(samples.canal_street, 1000))
-  for name in ["Generator screen", "Patio wall", "Dock berm"] {
-    expect reader.find(name, :small).size == 1
-  }
 }
 
 const market_square = """
@@ -348,183 +287,4 @@ test "however sources and addresses crowd, each label is clearly nearest its own
     text = if neighbor.is_source { "{names[i]}" } else { "{names[i]}: {to_tenths(heard.level())}" }
     for label in reader.find(text, :name) { expect reader.is_label_of(label, spots[i], spots) }
   }
-}
-
-// The home is at 36.4 dB(A), and 29.4 dB in each octave.
-test "an address that's over in any band has a white mark where a house is dark" {
-  (figures, is_over) =
-    each(("36.4  29.4 - - - - - - 29.4", false), ("36.3", true), ("36.4  - - - - - - - 29.3", true))
-  picture = map_of("{yard}\nlimit Night: {figures}", 200)
-  expect (picture.at(160, 38).g > 0.7) == is_over
-  expect hex(picture.at(157, 40)) == hex(shading.srgb(if is_over { 0xc00018 } else { 0x174a8b }))
-}
-
-test "an address that's over is labeled before the others, and isn't hidden by them" {
-  // The strip is one label high, and both are at its west end, though only one is in the zone.
-  (quiet, loud) = ("address Inn: 1 5.1", "address Mill: 1 5")
-  picture = map_of(
-    """
-      area 0 0 100 10
-      source Pump: -9 5  1  80 80 80 80 80 80 80 80
-      {each("{quiet}\n{loud}", "{loud}\n{quiet}")}
-      limit Homes: 45
-      zone Homes: -5 5  1 5  -5 0
-      """,
-    200,
-  )
-  reader = Reader(picture)
-  expect [reader.find("Mill", :name).size, reader.find("Inn", :name).size] == [1, 0]
-  expect hex(picture.at(4, 10)) == hex(shading.srgb(0xc00018))
-}
-
-test "with a contour at every decibel, the loudest ground is plainly hatched" {
-  text = "{samples.lone_bar}\nlimit Homes: {each(60, 50)}"
-  picture = map_of(text, 1000, Contours { ..contours, step: 1 })
-
-  // This is the west half of the disc that's over 60, outside the bar's symbol.
-  disc = List.filled_by(16 * 32, i => (484 + i % 16, 317 + i / 16)).filter(((x, y)) => {
-    9 < (vec2(F64(x), F64(y)) + 0.5 - vec2(500.0, 333.3)).length() < 15
-  })
-
-  on_lines = disc.filter(((x, y)) => (x + y) % 8 == 0)
-  expect on_lines.size > 20
-  for (x, y) in on_lines {
-    expect [x - 1, x + 1].all(beside => (picture.at(x, y).g - picture.at(beside, y).g).abs() > 0.3)
-  }
-}
-
-fn is_red(picture: Canvas, x: Int, y: Int) -> Bool {
-  hex(picture.at(x, y)) == hex(shading.srgb(0xc00018))
-}
-
-// The middle of each diamond that's whole, with red all around its white mark.
-fn diamonds_in(picture: Canvas) -> List<Spot> {
-  around = [(-5, 0), (5, 0), (-3, -2), (3, -2), (-3, 2), (3, 2), (-3, 0), (3, 0)]
-  var found = List<Spot>()
-  for y in 5..picture.height - 5 {
-    for x in 5..picture.width - 5 {
-      if picture.at(x, y - 2).g > 0.7
-          and around.all(((right, down)) => is_red(picture, x + right, y + down)) {
-        found.push(vec2(F64(x), F64(y)) + 0.5)
-      }
-    }
-  }
-
-  found
-}
-
-// Whether the dot and ring at a spot are just as they'd be with nothing else near.
-fn has_whole_source(picture: Canvas, spot: Spot) -> Bool {
-  var alone = Canvas.filled_by(picture.width, picture.height, (_, _) => shading.white)
-  symbols.draw_source(edit alone, spot)
-  (left, top) =
-    (spot.x.to_int_clamped(0, picture.width) - 6, spot.y.to_int_clamped(0, picture.height) - 6)
-  for y in max(top, 0)..min(top + 13, picture.height) {
-    for x in max(left, 0)..min(left + 13, picture.width) {
-      is_inside = (vec2(F64(x), F64(y)) + 0.5 - spot).length() < 5.2
-      if is_inside and hex(picture.at(x, y)) != hex(alone.at(x, y)) { return false }
-    }
-  }
-
-  true
-}
-
-test "the flat above the bar has its diamond, and the bar has its symbol" {
-  picture = map_of(samples.flat_above_bar, 1000)
-  (reader, diamonds) = (Reader(picture), diamonds_in(picture))
-  for (source, address, x, y) in [
-    ("Bar", "Flat: 82.1", 750, 500),
-    ("Pump", "Pump House: 70.7", 300, 300),
-  ] {
-    spot = vec2(F64(x), F64(1000 - y)) / 1.5
-    diamond = diamonds.first_where(middle => (middle - spot).length() < 16) else panic("a diamond")
-    expect has_whole_source(picture, spot)
-    expect reader.has_beside(address, :name, diamond)
-
-    // "Pump" is also found in "Pump House".
-    labels = reader.find(source, :name)
-    expect labels.count(label => reader.is_label_of(label, spot, [spot, diamond])) == 1
-  }
-}
-
-// In pixels, which are half a meter, from some spot.
-data Near { east: Close, north: Close }
-type Close = Int where -16 <= it <= 16
-
-fn Near.spot(self, origin: Spot) -> Spot { origin + vec2(F64(@east), F64(0 - @north)) }
-
-// Everything is over, on a map that's 100 pixels square.
-fn bar_district(sources: [Spot], addresses: [Spot], more: Str = "") -> Canvas {
-  bars = List.filled_by(sources.size, i => "source {i}: {meters(sources[i])}  1  {"60 ".repeat(8)}")
-  flats = addresses.map(spot => "address Flat: {meters(spot)}")
-  map_of("area 0 0 50 50\nlimit Night: 0\n{(bars + flats).join("\n")}\n{more}", 100)
-}
-
-fn meters(spot: Spot) -> Text { "{spot.x / 2} {50 - spot.y / 2}" }
-
-// Sources may hide each other.
-fn expect_whole_sources(picture: Canvas, sources: [Spot]) {
-  for i, spot in sources {
-    if sources[i + 1..].all(later => (later - spot).length() > 13) {
-      expect has_whole_source(picture, spot)
-    }
-  }
-}
-
-test "however sources crowd an address that's over, its diamond is whole and near, and hides none" (
-  crowd: [Near; 3],
-) {
-  home = each(vec2(50.0, 50.0), vec2(8.0, 8.0), vec2(92.0, 50.0))
-  sources = crowd.map(near => near.spot(home))
-  picture = bar_district(sources, [home])
-  expect_whole_sources(picture, sources)
-
-  // It's only moved if it has to be.
-  is_clear = sources.all(spot => (spot - home).length() > 14)
-  expect diamonds_in(picture)
-    .any(middle => (middle - home).length() < if is_clear { 1.0 } else { 29.0 })
-}
-
-test "however many addresses around a source are over, it still shows, and so do they" (
-  flats: [Near; 8],
-) {
-  bar = vec2(50.0, 50.0)
-  spots = flats.map(near => near.spot(bar))
-  picture = bar_district([bar], spots)
-  expect has_whole_source(picture, bar)
-
-  // Diamonds may hide each other.
-  expect diamonds_in(picture).any(middle => (middle - spots[7]).length() < 15)
-}
-
-test "a diamond keeps clear of the map's edge and of a house that's within, as it makes way" {
-  corner = each(vec2(0.0, 0.0), vec2(100.0, 50.0), vec2(100.0, 100.0))
-  at_edge = bar_district([corner], [corner])
-  expect has_whole_source(at_edge, corner) and not diamonds_in(at_edge).is_empty()
-
-  bar = vec2(50.0, 50.0)
-  picture = bar_district(
-    [bar],
-    [bar],
-    "address Shop: 32 25\nlimit Shops: 99\nzone Shops: 30 20  40 20  30 40",
-  )
-  expect hex(picture.at(64, 50)) == hex(shading.srgb(0x174a8b))
-  expect diamonds_in(picture).any(middle => (middle - bar).length() < 16)
-}
-
-test "a diamond that sources hem into a corner goes around them, and not half off the map" {
-  sources = [vec2(8.0, 8.0), vec2(16.0, 22.0), vec2(23.0, 11.0)]
-  picture = bar_district(sources, [vec2(8.0, 8.0)])
-  expect_whole_sources(picture, sources)
-  expect not diamonds_in(picture).is_empty()
-}
-
-test "where sources leave no ground free, a diamond still shows" {
-  sources = List.filled_by(121, i => vec2(F64(i % 11), F64(i / 11)) * 10)
-  home = vec2(50.0, 50.0)
-  expect diamonds_in(bar_district(sources, [home])).any(middle => (middle - home).length() < 10)
-}
-
-test "an address that's off the map isn't moved onto it" {
-  expect diamonds_in(bar_district([vec2(-3.0, 50.0)], [vec2(-1.0, 50.0)])).is_empty()
 }
