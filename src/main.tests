@@ -61,6 +61,32 @@ test "behind walls side by side, only the greater loss counts" with scenarios {
   })
 }
 
+test "a Windows file is read, and a wall shields at a joint but not what's on it" with scenarios {
+  text = """
+    area 0 0 100 100
+    source Wall fan: 20 50 5 80 78 75 72 70 66 60 52
+    wall Gable: 20 40 20 60 25
+    wall Yard: 40 30 50 50 10
+    wall Yard: 50 50 40 70 12
+    address\tWest of\tthe gable:\t0\t50
+    address Through the joint: 80 50
+    address On the yard wall: 45 40
+    address Beside the fan: 20.3 50
+    """
+  printed = """
+    Address            dB(A)    63   125   250   500    1k    2k    4k    8k  Loudest source
+    West of the gable   62.8  68.0  66.0  63.0  60.0  58.0  54.0  48.0  40.0  Wall fan (62.8)
+    Through the joint   41.2  46.4  44.4  41.4  38.4  36.4  32.4  26.4  18.4  Wall fan (41.2)
+    On the yard wall    60.2  65.4  63.4  60.4  57.4  55.4  51.4  45.4  37.4  Wall fan (60.2)
+    Beside the fan      88.8  94.0  92.0  89.0  86.0  84.0  80.0  74.0  66.0  Wall fan (88.8)
+
+    """
+  from_windows = "\u{feff}{text}\n".replace("\n", "\r\n")
+  with_tool(() => {
+    expect outcome_of(from_windows) == CommandResult { stdout: printed }
+  })
+}
+
 test "it saves the map as a PPM" with scenarios {
   with_tool(() => {
     expect run_command("yard map --size 120").exit_code == 0

@@ -116,6 +116,66 @@ test "if the exempt sources alone are over, it says where, and gives no cuts" wi
   with_tool(() => { expect outcome_of(text) == CommandResult { stdout: printed } })
 }
 
+test "exempt sources that are over only together hold up every cut" with scenarios {
+  text = """
+    area 0 0 200 100
+    source Tram: 60 50 5 80 78 75 72 70 66 60 52
+    source Hospital generator: 140 50 5 80 78 75 72 70 66 60 52
+    source Bar: 100 90 3 88 83 76 76 74 70 63 54
+    exempt Tram
+    exempt Hospital generator
+    address Far Farm: 100 400
+    address 8 Ward Street: 100 50
+    limit Night: 58  65 62 - - - - - -
+    """
+  printed = """
+    Address        dB(A)    63   125   250   500    1k    2k    4k    8k  Loudest source
+    Far Farm        42.8  50.0  46.4  42.2  40.0  38.0  34.0  27.7  19.4  Bar (38.3)
+    8 Ward Street   61.3  68.2  64.9  60.8  58.6  56.6  52.6  46.3  38.0  Tram (56.8)
+
+    Address        Limit  Band   Level  Allowed  Verdict
+    Far Farm       Night  dB(A)   42.8     58.0  within
+    8 Ward Street  Night  dB(A)   61.3     58.0  over by 3.3
+    8 Ward Street  Night  63      68.2     65.0  over by 3.2
+    8 Ward Street  Night  125     64.9     62.0  over by 2.9
+
+    No cuts are given, since the exempt sources alone put an address over.
+
+    Address        Band   Exempt sources alone
+    8 Ward Street  dB(A)  over by 1.8
+    8 Ward Street  125    over by 0.9
+
+    """
+  with_tool(() => { expect outcome_of(text) == CommandResult { stdout: printed } })
+}
+
+test "if an exempt source is just at the figure, the others are cut as far as it takes"
+    with scenarios {
+  text = """
+    area 0 0 200 100
+    source Hospital generator: 60 50 5 80 78 75 72 70 66 60 52
+    source Bar: 150 50 5 80 78 75 72 70 66 60 52
+    source Fan: 100 90 2 70 68 66 64 62 58 52 44
+    exempt Hospital generator
+    address 8 Ward Street: 100 50
+    limit Night: 56.8
+    """
+  printed = """
+    Address        dB(A)    63   125   250   500    1k    2k    4k    8k  Loudest source
+    8 Ward Street   59.0  64.1  62.1  59.1  56.2  54.2  50.2  44.2  36.2  Hospital generator (56.8)
+
+    Address        Limit  Band   Level  Allowed  Verdict
+    8 Ward Street  Night  dB(A)   59.0     56.8  over by 2.2
+
+    Source               Cut  Needed for
+    Hospital generator     -  exempt
+    Bar                 18.0  8 Ward Street, dB(A)
+    Fan                  3.8  8 Ward Street, dB(A)
+
+    """
+  with_tool(() => { expect outcome_of(text) == CommandResult { stdout: printed } })
+}
+
 test "with no limit, an exemption adds nothing to the table" with scenarios {
   printed = """
     Address  dB(A)    63   125   250   500    1k    2k    4k    8k  Loudest source

@@ -142,6 +142,44 @@ test "zones have notches, edges and overlaps, and count off the map" with scenar
   with_tool(() => { expect outcome_of(text) == CommandResult { stdout: printed } })
 }
 
+test "a star's middle is outside it, and a zone that's a line covers just that" with scenarios {
+  text = """
+    area 0 0 200 200
+    source Club: 10 10 10 92 84 70 62 58 52 45 38
+    limit Homes: 50  66 - - - - - - -
+    limit Star: 55
+    zone Star: 100 200  160 20  0 130  200 130  40 20
+    limit Lane: 44
+    zone Lane: 150 180  170 180  190 180
+    address Middle of the star: 100 100
+    address Point of the star: 100 160
+    address Foot of the star: 52 40
+    address On the lane: 180 180
+    address Beside the lane: 180 180.1
+    """
+  printed = """
+    Address             dB(A)    63   125   250   500    1k    2k    4k    8k  Loudest source
+    Middle of the star   49.0  69.9  61.9  47.9  39.9  35.9  29.9  22.9  15.9  Club (49.0)
+    Point of the star    46.3  67.1  59.1  45.1  37.1  33.1  27.1  20.1  13.1  Club (46.3)
+    Foot of the star     56.9  77.7  69.7  55.7  47.7  43.7  37.7  30.7  23.7  Club (56.9)
+    On the lane          43.5  64.4  56.4  42.4  34.4  30.4  24.4  17.4  10.4  Club (43.5)
+    Beside the lane      43.5  64.4  56.4  42.4  34.4  30.4  24.4  17.4  10.4  Club (43.5)
+
+    Address             Limit  Band   Level  Allowed  Verdict
+    Middle of the star  Homes  dB(A)   49.0     50.0  within
+    Middle of the star  Homes  63      69.9     66.0  over by 3.9
+    Point of the star   Star   dB(A)   46.3     55.0  within
+    Foot of the star    Star   dB(A)   56.9     55.0  over by 1.9
+    On the lane         Lane   dB(A)   43.5     44.0  within
+    Beside the lane     Homes  dB(A)   43.5     50.0  within
+
+    Source  Cut  Needed for
+    Club    3.9  Middle of the star, 63
+
+    """
+  with_tool(() => { expect outcome_of(text) == CommandResult { stdout: printed } })
+}
+
 test "an address in two zones is held to the stricter" with scenarios {
   printed = """
     Address  dB(A)    63   125   250   500    1k    2k    4k    8k  Loudest source

@@ -107,6 +107,41 @@ test "a name may have a time, or a colon that a word follows" with scenarios {
   with_tool(() => { expect outcome_of(text) == CommandResult { stdout: printed } })
 }
 
+test "a name may have a date or seconds, and a figure needs no space before it" with scenarios {
+  text = """
+    area 0 0 100 100
+    source Bar, 23:00, 5 Jan: 10 10 5 80 78 75 72 70 66 60 52
+    address At 9:15 5th Ave: 50 10
+    address Flat 2: No. 10: 20 80
+    address Unit #3: Elm St: 90 90
+    limit Homes 22:00:00-06:59:59: 55
+    limit Zone 2:60
+    limit R1:45
+    zone Zone 2: 0 70  40 70  40 100  0 100
+    zone R1:80 80  100 80  100 100  80 100
+    """
+  printed = """
+    Address          dB(A)    63   125   250   500    1k    2k    4k    8k  Loudest source
+    At 9:15 5th Ave   56.8  61.9  59.9  56.9  53.9  51.9  47.9  41.9  33.9  Bar, 23:00, 5 Jan (56.8)
+    Flat 2: No. 10    51.8  57.0  55.0  52.0  49.0  47.0  43.0  37.0  29.0  Bar, 23:00, 5 Jan (51.8)
+    Unit #3: Elm St   47.7  52.9  50.9  47.9  44.9  42.9  38.9  32.9  24.9  Bar, 23:00, 5 Jan (47.7)
+
+    Address          Limit                    Band   Level  Allowed  Verdict
+    At 9:15 5th Ave  Homes 22:00:00-06:59:59  dB(A)   56.8     55.0  over by 1.8
+    Flat 2: No. 10   Zone 2                   dB(A)   51.8     60.0  within
+    Unit #3: Elm St  R1                       dB(A)   47.7     45.0  over by 2.7
+
+    Source             Cut  Needed for
+    Bar, 23:00, 5 Jan  2.7  Unit #3: Elm St, dB(A)
+
+    """
+  with_tool(() => { expect outcome_of(text) == CommandResult { stdout: printed } })
+}
+
+const numbers_twice =
+  "two colons are followed by numbers: give each entry or comment its own line, "
+    + "or reword the name so that no number follows a colon in it"
+
 test "a mistyped entry with a note is a mistake, and so is a name that looks like one"
     with scenarios {
   start = "area 0 0 100 100\nsource Bar: 10 10 5 80 80 80 80 80 80 80 80"
@@ -115,12 +150,28 @@ test "a mistyped entry with a note is a mistake, and so is a name that looks lik
     "address Home: 52, 84  # was: 12 10",
     "source Club: -.5 10 5 90 90 90 90 90 90 90  # last week: 60 10 5 70 70 70 70 70 70 70 70",
     "address Flat: 2nd floor: 52 84",
+    "address Flat 2:30 40  # was: 5 8",
   )
-  message = "two colons are followed by numbers: give each entry or comment its own line, "
-    + "or reword the name so that no number follows a colon in it"
   with_tool(() => {
     expect outcome_of("{start}\n{line}\naddress Home: 50 10\nlimit Homes: 60\n")
-      == refusal(1, "scene.txt:3: {message}")
+      == refusal(1, "scene.txt:3: {numbers_twice}")
     expect read_file_bytes("map") is none
+  })
+}
+
+test "a printed minus before a note is a mistake, and so is a time with no figure" with scenarios {
+  start = "area 0 0 100 100\nsource Bar: 10 10 5 80 78 75 72 70 66 60 52"
+  (lines, message) = each(
+    (
+      "address Lodge: 50 10\n# Pasted from a report\naddress Home: −52 84  # was: 12 10",
+      "5: {numbers_twice}",
+    ),
+    (
+      "address Home: 50 10\nlimit Homes 22:00-07:00",
+      "4: expected a name, a colon and then the numbers",
+    ),
+  )
+  with_tool(() => {
+    expect outcome_of("{start}\n{lines}\n") == refusal(1, "scene.txt:{message}")
   })
 }
