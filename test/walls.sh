@@ -2,6 +2,7 @@
 # Checks that a path only pays for the barriers that are near it. A map with hundreds of walls is
 # compared with one with none, in processor time, so that the machine's speed doesn't matter.
 set -eu
+. "$(dirname "$0")/helpers.sh"
 
 awk 'BEGIN {
   print "area 0 0 1500 1000"
@@ -9,17 +10,12 @@ awk 'BEGIN {
     print "source Bar " i ":", i * 617 % 1500, i * 389 % 1000, "3 88 83 76 76 74 70 63 54"
 }' > open.txt
 
-seconds_to_map() {
-  ("$PROGRAM" "$1" map.ppm --size 600 > table && times) > spent
-  awk -F '[ms ]+' 'NR == 2 { print 60 * ($1 + $3) + $2 + $4 }' spent
-}
-
-in_the_open=$(seconds_to_map open.txt)
+in_the_open=$(seconds_to_map open.txt --size 600)
 
 # Takes a name for the walls, and an awk program that prints them.
 check() {
   { cat open.txt; awk "BEGIN { $2 }"; } > walled.txt
-  walled=$(seconds_to_map walled.txt)
+  walled=$(seconds_to_map walled.txt --size 600)
   echo "$1: $walled s, against $in_the_open s in the open"
   awk "BEGIN { exit !($walled < 75 * $in_the_open) }"
 }
