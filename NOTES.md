@@ -67,7 +67,7 @@
 
 ### Labels
 - Labels go to sources first, and then to addresses that are over, other addresses, zones, barriers
-  and contours. One that has no room is left out. Text is the same size on any map.
+  and contours. One that has no room is left out.
 - Two symbols overlap, and so count as one, if their middles are less than 10 pixels apart. One that's
   off the map has no label, but other labels still keep their distance from it.
 - A label's line is straight, and may be of any length. The label goes at the first place that has

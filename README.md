@@ -1,13 +1,18 @@
 # Neighborhood Noise Contours
 
-Shows a committee where the sound reaches. From a text file of noise sources, walls, berms and
-addresses, it saves a shaded contour map as a PPM, and prints the level at each address. Given the
-ordinance's limits, it also says who is over, and how far each source must come down.
+This program helps a city noise officer show a committee where the sound reaches. You list the noise
+sources, walls, berms and addresses in a text file, which is called a scene. The program saves a shaded
+contour map as a PPM picture, and prints the level at each address. If you add the ordinance's limits,
+it also says who is over them, and how far each source must come down.
+
+## Making a map
+Run these two commands from this folder. The first builds the program, and the second maps an example
+scene to map.ppm.
 
     stet build -o tmp/noise-map
     tmp/noise-map examples/canal-street.txt map.ppm
 
-prints
+It also prints this table:
 
     Address          dB(A)    63   125   250   500    1k    2k    4k    8k  Loudest source
     4 Mill Lane       50.8  62.1  57.8  51.0  48.1  45.2  41.1  34.5  26.0  The Anchor bar (48.1)
@@ -19,6 +24,9 @@ prints
 
 dB(A) is the A-weighted total, as on the map. The eight octave columns are unweighted. The last
 column is the source that's loudest there, and its dB(A) by itself.
+
+These options change the map. Text is the same size on any map, so a greater `--size` makes room for
+more labels.
 
 | Option | Sets | Default |
 |-|-|-|
@@ -34,6 +42,7 @@ that it won't overwrite, and 3 if the map or the table couldn't be written. A cl
 `| head`, ends it quietly with 141.
 
 ## The scene file
+Each line of a scene begins with a word that says what it is. This is a small but complete scene:
 
     # A line that begins with # is a comment.
     title Canal Street, Friday night
@@ -69,6 +78,8 @@ Each source needs a name of its own, so that one machine isn't counted twice. Ca
 count as differences. Give twin machines two names. Barriers and addresses may share any name.
 
 ## Limits, verdicts and cuts
+A limit gives the most that the ordinance allows, and a zone says where it applies. The scene in
+examples/canal-street-limits.txt is Canal Street with these three lines added:
 
     limit Homes 22:00-07:00: 50  62 - - - - - - -
     limit Shops: 60
@@ -80,8 +91,11 @@ rule. Where zones overlap, each band takes the lowest figure, and on a tie the e
 limit may have no zone, and applies wherever no zone does. It doesn't apply inside a zone, even in an
 octave that the zone leaves open. Zones never affect sound, and count outside the area too.
 
-With any limit, two more tables follow the first. Being over still exits with 0. Those three lines,
-added to the example, give
+With any limit, two more tables follow the first. The program exits with 0 even if someone is over.
+
+    tmp/noise-map examples/canal-street-limits.txt map.ppm
+
+After the same levels as before, this prints the verdicts and the cuts:
 
     Address          Limit              Band   Level  Allowed  Verdict
     4 Mill Lane      Homes 22:00-07:00  dB(A)   50.8     50.0  over by 0.8
@@ -121,17 +135,28 @@ Each zone has a dashed outline. Its limit's name and dB(A) figure are written in
 where no lower dB(A) figure applies. The key gives the limit that has no zone.
 
 ## Exempt sources
-
-    exempt Hospital generator
-
-says that a source can't be ordered down. The rest of the line, without the spaces at its ends, is the
-source's name, even if it has a colon or a `#`. The line may come before its source, and may be
-repeated. One with no name, or with a name that no source has, is a mistake in the scene, even if
-there's no limit.
+An `exempt` line says that a source can't be ordered down. The rest of the line, without the spaces at
+its ends, is the source's name, even if it has a colon or a `#`. The line may come before its source,
+and may be repeated. One with no name, or with a name that no source has, is a mistake in the scene,
+even if there's no limit.
 
 An exempt source is heard like any other. It counts in every level and verdict and on the map, and can
 be an address's loudest source. But it's never cut, so the others may have to come down further. Its
-row reads like this, even when nobody is over:
+row says that it's exempt, even when nobody is over. This scene is in examples/ward-street.txt:
+
+    title Ward Street
+    area 0 0 200 100
+    source Hospital generator: 60 50  5  80 78 75 72 70 66 60 52
+    source Bar: 150 50  5  80 78 75 72 70 66 60 52
+    address 8 Ward Street: 100 50
+    limit Night: 58
+    exempt Hospital generator
+
+Run it like this:
+
+    tmp/noise-map examples/ward-street.txt map.ppm
+
+The generator is the louder of the two, but the last table only cuts the bar:
 
     Source              Cut  Needed for
     Hospital generator    -  exempt
@@ -139,7 +164,11 @@ row reads like this, even when nobody is over:
 
 If the exempt sources alone put an address over, no cuts could be enough, and none are given for any
 source. The levels, verdicts and map are as usual, and it exits with 0. In place of the cuts, it lists
-each address and band that's out of reach:
+each address and band that's out of reach. That happens if Ward Street's limit is 55 dB(A):
+
+    tmp/noise-map examples/ward-street-strict.txt map.ppm
+
+The output then ends like this:
 
     No cuts are given, since the exempt sources alone put an address over.
 
@@ -168,6 +197,10 @@ barrier's ends. A source or an address that's exactly on a barrier isn't shielde
 at least 0.1 m to one side.
 
 ## What's proved, and what's tested
+A rule that's proved has been checked by the compiler for every input, while one that's only tested has
+been tried on examples and on random inputs. `stet prove` checks the proofs, and `stet test --scripts`
+runs the tests, which include the examples on this page.
+
 The proofs are about what's worked out from a scene once it has been read. That each line is read as
 you meant it, and that the answers are then printed and drawn correctly, is only tested.
 
