@@ -196,6 +196,26 @@ is flat, and there are no reflections, no absorption by air or ground, and no be
 barrier's ends. A source or an address that's exactly on a barrier isn't shielded by it, so put it
 at least 0.1 m to one side.
 
+## Known limitations
+Large scenes can be slow, and nothing is printed meanwhile.
+- A limit turns seconds into minutes with 1,000 sources and 10,000 addresses. Thousands of detailed
+  zones do so at a large `--size`, even if they're off the map.
+
+Some slips aren't caught, so check the tables against what you meant.
+- An entry that's joined onto the title's line becomes part of the title, and is lost.
+- `limit Night 22:00:00-07:00:00`, with its figure left out, is read as a limit of 0 dB.
+- A file that's cut short in its last number is accepted, so a limit of 70 can become 7.
+- Names that only look alike, as when one has a zero-width space, differ. Both sources then count.
+- If you send the tables to the map's own file, they're lost, and only the picture is left.
+
+The map and the cuts can be misread.
+- Where houses are under 10 pixels apart, a label's line can seem to come from the next house.
+- Barriers that share a name are named once, even if they're far apart.
+- A contour's number can seem to run on from a label that's beside it.
+- "Needed for" can't tell apart two addresses that share a name.
+- If the exempt sources alone are close to a figure, moving one by 0.1 m can change the others' cuts
+  by several decibels.
+
 ## What's proved, and what's tested
 A rule that's proved has been checked by the compiler for every input, while one that's only tested has
 been tried on examples and on random inputs. `stet prove` checks the proofs, and `stet test --scripts`
