@@ -160,9 +160,10 @@ fn exempt_breaches(listeners: [Listener], cuttable: Cuttable) -> List<Breach> {
 
   var shares = List.filled(cuttable.source_count, 1.0)
   for source in cuttable.positions { shares[source] = 0 }
+
+  // These are the shares that the claim speaks of.
   spec exempt = cuttable.exempt_flags()
   prove identical(shares, exempt.map(is_exempt => if is_exempt { 1.0 } else { 0.0 }))
-  prove shares.has(1.0) == exempt.has(true)
   if not shares.has(1.0) { return [] }  // Silence has no level.
 
   breaches_with(listeners, shares)
