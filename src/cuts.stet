@@ -124,28 +124,28 @@ fn is_anyone_over(listeners: [Listener], cuts: [Decibels]) -> Bool {
   listeners.any(listener => listener.allowed.is_exceeded_by(listener.heard(shares)))
 }
 
-// Every figure that's exceeded with these shares of the sources' power, in the order of the rows.
-fn breaches_with(listeners: [Listener], shares: [F64]) -> List<Breach> {
-  claim (result.size == 0)
-    == every listener in listeners { listener.allowed.is_met_by(listener.heard(shares)) }
-
-  var breaches = List<Breach>()
+// Visits every figure that's exceeded with these shares of the sources' power, row by row.
+inline fn each_breach(listeners: [Listener], shares: [F64], visit: fn(Breach)) {
   for address, listener in listeners {
     heard = listener.heard(shares)
     for band in 0..band_count {
       excess = listener.allowed.excess(heard, band) else continue
-      breaches.push(Breach { address, band, excess })
+      visit(Breach { address, band, excess })
     }
   }
-
-  breaches
 }
 
 // On a tie, it's the one whose row is earlier.
 fn furthest_over(listeners: [Listener], cuts: [Decibels]) -> Breach? {
   claim (result is none) == all_are_within(listeners, cuts)
 
-  breaches_with(listeners, cuts.map(share_left)).max_by(breach => breach.excess)
+  var furthest: Breach? = none
+  each_breach(listeners, cuts.map(share_left), breach => {
+    if furthest is some(earlier) and earlier.excess >= breach.excess { return }
+    furthest = breach
+  })
+
+  furthest
 }
 
 spec fn exempt_alone_are_over(listeners: [Listener], exempt: [Bool]) -> Bool {
@@ -166,7 +166,9 @@ fn exempt_breaches(listeners: [Listener], cuttable: Cuttable) -> List<Breach> {
   prove identical(shares, exempt.map(is_exempt => if is_exempt { 1.0 } else { 0.0 }))
   if not shares.has(1.0) { return [] }  // Silence has no level.
 
-  breaches_with(listeners, shares)
+  var breaches = List<Breach>()
+  each_breach(listeners, shares, breach => breaches.push(breach))
+  breaches
 }
 
 // This only ends if the exempt sources alone put nobody over.
